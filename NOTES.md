@@ -1,0 +1,24 @@
+# Notes
+
+## Open questions about the spec
+- **What is a wait counted from?** The spec only says that timestamps give the order. A wait starts
+  at what the answering device's own clock read, and not at the timestamp. One clock that's a year
+  fast drags every device's timestamps a year ahead, and that would put off every card for a year.
+  This way it only puts off the cards that were last answered on that device.
+- **May the factors differ between devices, or change?** Then the same answers would give different
+  due dates. So they're one setting for all the devices, fixed for a run, and aren't synced.
+- **Is there a shortest or a longest wait?** The spec gives none, but without them a wait would
+  round to nothing or outgrow the calendar. A wait stays between a minute and 36,500 days.
+
+## Rules that must always hold
+1. Devices that hold the same answers show me exactly the same due dates, whatever their clocks say,
+   and even if timestamps tie.
+2. Once a device has told me that an answer is saved, it's never lost, and it reaches all my devices
+   when they can talk again.
+3. No answer counts twice, however often it's sent.
+4. A new answer comes after every answer that its device has seen, even if the clock went back or
+   the device crashed.
+5. An answer that arrives late takes its proper place, and the card is due just when it would have
+   been had the answer come on time.
+6. A right answer lengthens a card's wait by my factor and a wrong one shortens it by my other
+   factor. Neither ever does the opposite.

@@ -2,7 +2,7 @@
 
 pub type Grade = right | wrong
 
-type Factor = Decimal(3)
+pub type Factor = Decimal(3)
 const units_in_one = 1000
 
 pub type RightFactor = Factor where it > 1, "has to be more than 1"

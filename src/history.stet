@@ -1,0 +1,92 @@
+// One card's answers in timestamp order, and the due date that follows from them.
+import ./schedule { Factors, Grade, Wait }
+import ./stamp { Stamp }
+
+// What the learner did.
+pub data Review {
+  card: Text,
+  grade: Grade,
+  // What the device's own clock read, which may be earlier than the reading in the answer's stamp.
+  answered_at: Moment,
+}
+
+pub data Answer {
+  review: Review,
+  stamp: Stamp,
+  // How many answers were given on the same device before this one.
+  number: Size,
+}
+
+// The wait that's left by running through these answers from the first.
+pub spec fn wait_after(answers: [Answer], factors: Factors) -> Wait {
+  last = answers.last() else return schedule.new_card_wait
+  factors.next_wait(wait_after(answers[..answers.size - 1], factors), last.review.grade)
+}
+
+pub spec fn in_order(answers: [Answer]) -> Bool {
+  answers.strictly_sorted((a, b) => a.stamp.is_before(b.stamp))
+}
+
+pub type History {
+  pub readonly factors: Factors,
+  pub readonly answers: List<Answer>,
+  // The wait after each answer, so that a late one only recomputes those that follow it.
+  waits: List<Wait>,
+}
+  claim in_order(@answers)
+  claim @waits.size == @answers.size
+  claim every i, wait in @waits { wait == wait_after(@answers[..i + 1], @factors) }
+
+pub fn History.new(factors: Factors) -> History {
+  claim result.factors == factors and result.answers.is_empty()
+
+  History { factors, answers: [], waits: [] }
+}
+
+// Puts an answer in its place, and recomputes the schedule from there. Returns how many answers
+// come after it, which is 0 unless it's late.
+pub fn History.insert(edit self, answer: Answer) -> Size {
+  proved require every held in @answers { held.stamp != answer.stamp }
+
+  claim @factors == old @factors
+  claim result <= (old @answers).size
+  claim @answers.size == (old @answers).size + 1
+  claim every any_answer: Answer {
+    @answers.has(any_answer) == (any_answer == answer or (old @answers).has(any_answer))
+  }
+
+  place = @answers.partition_point(held => held.stamp.is_before(answer.stamp))
+  @answers.insert(place, answer)
+  @waits.truncate(place)
+  for i in place..@answers.size {
+    invariant @waits.size == i
+    invariant every j, wait in @waits { wait == wait_after(@answers[..j + 1], @factors) }
+
+    previous = @waits.last() else schedule.new_card_wait
+    @waits.push(@factors.next_wait(previous, @answers[i].review.grade))
+  }
+
+  @answers.size - 1 - place
+}
+
+// Returns none for a card that has never been answered.
+pub fn History.due(self) -> Moment? {
+  claim if @answers.last() is some(last) {
+    result == last.review.answered_at + Duration.from_seconds(wait_after(@answers, @factors))
+  } else {
+    result is none
+  }
+
+  last = try @answers.last()
+  last.review.answered_at + Duration.from_seconds(@waits[@waits.size - 1])
+}
+
+pub proof fn arrival_order_is_ignored(a: History, b: History) {
+  require a.factors == b.factors
+  require every answer in a.answers { b.answers.has(answer) }
+  require every answer in b.answers { a.answers.has(answer) }
+
+  claim a.due() == b.due()
+
+  same_members_sorted(a.answers, b.answers, (x, y) => x.stamp.is_before(y.stamp))
+}

@@ -1,0 +1,54 @@
+import random
+
+const factors = Factors { right: 2, wrong: 0.5 }
+
+fn day(n: Int) -> Moment { Moment.epoch() + 24h * n }
+
+fn answer_on(day_number: Int, device: Size, grade: Grade) -> Answer {
+  Answer {
+    review: Review { card: "gato", grade, answered_at: day(day_number) },
+    stamp: Stamp { reading: day(day_number), counter: 0, device },
+    number: 0,
+  }
+}
+
+fn history_of(answers: [Answer]) -> History {
+  var history = History(factors)
+  for answer in answers { _ = history.insert(answer) }
+  history
+}
+
+test "a card is due one wait after its last answer" {
+  expect history_of([]).due() is none
+  expect history_of([answer_on(0, 0, :right)]).due() == day(2)
+  expect history_of([answer_on(0, 0, :right), answer_on(2, 0, :right)]).due() == day(6)
+  expect history_of([answer_on(0, 0, :wrong)]).due() == day(0) + 12h
+}
+
+test "a late answer takes its place, and the schedule is recomputed from there" {
+  var history = history_of([answer_on(0, 0, :right), answer_on(2, 0, :right)])
+  expect history.insert(answer_on(1, 1, :wrong)) == 1
+  expect history.waits == [2 * 86_400, 86_400, 2 * 86_400]
+  expect history.due() == day(4)
+}
+
+test "when timestamps tie, the device with the lower id comes first" {
+  first = answer_on(0, 0, :right)
+  second = answer_on(0, 1, :wrong)
+  expect history_of([first, second]).answers == [first, second]
+  expect history_of([second, first]).answers == [first, second]
+}
+
+test "a timestamp that another clock dragged ahead doesn't put the card off" {
+  dragged = Answer { ..answer_on(365, 0, :right), review: answer_on(1, 0, :right).review }
+  expect history_of([dragged]).due() == day(3)
+}
+
+test "any order of arrival gives the same history" (grades: List<Grade>, seed: Int) {
+  // Three devices answer at the same time each day.
+  on_time = List.filled_by(grades.size, i => answer_on(i / 3, i % 3, grades[i]))
+  var shuffled = copy on_time, rng = random.new(seed)
+  rng.shuffle(edit shuffled)
+  expect history_of(shuffled).answers == on_time
+  expect history_of(shuffled).due() == history_of(on_time).due()
+}

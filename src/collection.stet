@@ -1,0 +1,133 @@
+// All the answers that one device holds, listed both by the device that gave them and by card.
+import ./history { Answer, History }
+import ./schedule { Factors }
+import ./stamp { DeviceId, Stamp }
+
+// How many answers a collection holds from each device. It holds a device's answers from the first
+// on with no gaps, so this says exactly which ones it has.
+pub type Counts = Map<DeviceId, Size>
+
+pub type Collection {
+  pub readonly factors: Factors,
+  pub readonly by_device: Map<DeviceId, List<Answer>>,
+  pub readonly by_card: Map<Text, History>,
+  // This is the device's hybrid logical clock.
+  pub readonly latest: Stamp?,
+}
+  // A device's answers are numbered with no gaps, and their stamps rise.
+  claim every device, answers in @by_device {
+    history.in_order(answers)
+      and every i, answer in answers { answer.stamp.device == device and answer.number == i }
+  }
+
+  // Each answer is in its own card's history, and nothing else is in any history.
+  claim every _, answers in @by_device {
+    every answer in answers {
+      @by_card.get(answer.review.card) is some(past) and past.answers.has(answer)
+    }
+  }
+
+  claim every card, past in @by_card {
+    past.factors == @factors
+      and every answer in past.answers { answer.review.card == card and lists(@by_device, answer) }
+  }
+
+  // The clock is never behind an answer that's held.
+  claim every _, answers in @by_device {
+    every answer in answers { @latest is some(stamp) and not stamp.is_before(answer.stamp) }
+  }
+
+spec fn lists(by_device: Map<DeviceId, List<Answer>>, answer: Answer) -> Bool {
+  by_device.get(answer.stamp.device) is some(answers)
+    and answer.number < answers.size
+    and answers[answer.number] == answer
+}
+
+pub spec fn Collection.holds(self, answer: Answer) -> Bool { lists(@by_device, answer) }
+
+pub fn Collection.new(factors: Factors) -> Collection {
+  claim result.factors == factors
+  claim every answer: Answer { not result.holds(answer) }
+
+  Collection { factors, by_device: Map(), by_card: Map(), latest: none }
+}
+
+pub fn Collection.count_from(self, device: DeviceId) -> Size { @by_device.get(device)?.size else 0 }
+
+// Whether this is the answer that follows the last one held from its device. A repeat isn't.
+pub fn Collection.is_next(self, answer: Answer) -> Bool {
+  claim if @holds(answer) { not result }
+
+  device = answer.stamp.device
+  if answer.number != @count_from(device) { return false }
+  answer.number == 0 or @by_device[device][answer.number - 1].stamp.is_before(answer.stamp)
+}
+
+// Returns how many of the card's answers come after this one.
+pub fn Collection.add(edit self, answer: Answer) -> Size {
+  proved require @is_next(answer)
+
+  claim @factors == old @factors
+  claim every other: Answer {
+    @holds(other) == (other == answer or (old self).holds(other))
+  }
+
+  if @latest is not some(stamp) or stamp.is_before(answer.stamp) { @latest = answer.stamp }
+  @by_device.get_or_insert(answer.stamp.device, []).push(answer)
+  @by_card.get_or_insert(answer.review.card, History(@factors)).insert(answer)
+}
+
+// Returns none for a card that has never been answered.
+pub fn Collection.due(self, card: Str) -> Moment? { (try @by_card.get(card)).due() }
+
+pub proof fn same_answers_give_same_due_dates(a: Collection, b: Collection, card: Text) {
+  require a.factors == b.factors
+  require every answer: Answer { a.holds(answer) == b.holds(answer) }
+
+  claim a.due(card) == b.due(card)
+
+  if a.by_card.get(card) is some(first) and b.by_card.get(card) is some(second) {
+    history.arrival_order_is_ignored(first, second)
+  }
+}
+
+pub proof fn each_answer_counts_once(collection: Collection, card: Text, answer: Answer) {
+  claim if collection.holds(answer) and answer.review.card == card {
+    collection.by_card.get(card) is some(past) and past.answers.count_of(answer) == 1
+  } else {
+    collection.by_card.get(card) is not some(past) or not past.answers.has(answer)
+  }
+}
+
+pub fn Collection.counts(self) -> Counts {
+  var counts = Counts()
+  for device, answers in @by_device { counts[device] = answers.size }
+  counts
+}
+
+spec fn is_beyond(counts: Counts, answer: Answer) -> Bool {
+  answer.number >= (counts.get(answer.stamp.device) else 0)
+}
+
+// Returns the answers that a collection with these counts lacks, in an order that it can add them.
+pub fn Collection.missing_from(self, counts: Counts) -> List<Answer> {
+  claim every answer in result { @holds(answer) }
+  claim every answer: Answer {
+    if @holds(answer) and is_beyond(counts, answer) { result.has(answer) }
+  }
+
+  var missing = List<Answer>()
+  for device, answers in @by_device {
+    invariant every answer: Answer {
+      if @holds(answer) and is_beyond(counts, answer) and not _rest.has(answer.stamp.device) {
+        missing.has(answer)
+      }
+    }
+
+    known = counts.get(device) else 0
+    if known < answers.size { missing.extend(answers[known..]) }
+    prove every i in known..answers.size { missing.has(answers[i]) }
+  }
+
+  missing
+}

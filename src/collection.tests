@@ -1,0 +1,52 @@
+import ./history { Review }
+
+const factors = Factors { right: 2, wrong: 0.5 }
+
+fn day(n: Int) -> Moment { Moment.epoch() + 24h * n }
+
+fn right_answer(device: DeviceId, number: Size, card: Str, day_number: Int) -> Answer {
+  Answer {
+    review: Review { card, grade: :right, answered_at: day(day_number) },
+    stamp: Stamp { reading: day(day_number), counter: 0, device },
+    number,
+  }
+}
+
+const first = right_answer(0, 0, "gato", 1)
+const second = right_answer(0, 1, "perro", 5)
+const elsewhere = right_answer(1, 0, "gato", 3)
+
+fn collection_of(answers: [Answer]) -> Collection {
+  var collection = Collection(factors)
+  for answer in answers {
+    if collection.is_next(answer) { _ = collection.add(answer) }
+  }
+
+  collection
+}
+
+test "each card is scheduled by its own answers, from every device" {
+  collection = collection_of([first, second, elsewhere])
+  expect collection.due("gato") == day(7)
+  expect collection.due("perro") == day(7)
+  expect collection.due("pez") is none
+  expect collection.latest == second.stamp
+}
+
+test "a repeat doesn't count again" {
+  expect collection_of([first, first, second, first]) == collection_of([first, second])
+}
+
+test "an answer can't skip one from its device, or be stamped before it" {
+  expect not collection_of([]).is_next(second)
+  expect not collection_of([first]).is_next(right_answer(0, 1, "gato", each(0, 1)))
+  expect collection_of([first]).is_next(second)
+}
+
+test "counts pick out just the answers that are missing" {
+  full = collection_of([first, second, elsewhere])
+  expect full.missing_from(collection_of([]).counts()) == [first, second, elsewhere]
+  expect full.missing_from(collection_of([first]).counts()) == [second, elsewhere]
+  expect full.missing_from(full.counts()).is_empty()
+  expect collection_of([first]).missing_from(full.counts()).is_empty()
+}

@@ -1,4 +1,5 @@
 // One card's answers in timestamp order, and the due date that follows from them.
+import json { Json }
 import ./schedule { Factors, Grade, Wait }
 import ./stamp { Stamp }
 
@@ -16,6 +17,8 @@ pub data Answer {
   // How many answers were given on the same device before this one.
   number: Size,
 }
+
+pub Answer is Json
 
 // The wait that's left by running through these answers from the first.
 pub spec fn wait_after(answers: [Answer], factors: Factors) -> Wait {

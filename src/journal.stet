@@ -1,0 +1,72 @@
+// What a device keeps on disk: every answer that it holds, in the order that it got them. Each is
+// a line of JSON after its checksum. The clock and the due dates are worked out again from these.
+import codec
+import crc
+import json
+import ./history { Answer }
+
+pub data StorageFailed {}
+
+// A device's one file.
+pub port Storage {
+  read() readonly -> List<u8>
+
+  // Replaces everything from `offset` on. A power cut may undo or tear this until it's synced.
+  write_from(offset: Size, bytes: [u8]) fails StorageFailed
+  sync() keeps fails StorageFailed
+}
+
+// The file is wrong in a way that no crash explains.
+pub data Damaged { line_number: Int }
+
+pub type Journal {
+  // Where the last whole line ends. The next write replaces whatever a crash left after it.
+  end: Size,
+}
+
+// Returns the journal and the answers in it, leaving out a last line that a crash tore.
+pub fn Journal.open() -> (Journal, List<Answer>) {
+  claim if succeeds { Storage.sync returned _ }
+
+  contents = Storage.read()
+  var answers = List<Answer>(), end = 0
+  while contents[end..].cut('\n') is (line, some(_)) and decode(line) is some(answer) {
+    answers.push(answer)
+    end += line.size + 1
+  }
+
+  // Only the last write can be torn. To carry on past earlier damage would lose saved answers.
+  (_, after_bad_line) = contents[end..].cut('\n')
+  if after_bad_line is some(rest) and rest.split('\n').any(line => decode(line) is not none) {
+    fail Damaged { line_number: answers.size + 1 }
+  }
+
+  // If the app was killed between a write and its sync, that line can be read but isn't safe yet.
+  Storage.sync()
+  (Journal { end }, answers)
+}
+
+// Once this has returned, the answer survives any crash. If it fails, the answer may or may not.
+pub fn Journal.append(edit self, answer: Answer) {
+  claim if succeeds {
+    after Storage.write_from returned _ { Storage.sync returned _ }
+  }
+
+  line = encode(answer)
+  Storage.write_from(@end, line)
+  Storage.sync()
+  @end += line.size
+}
+
+fn checksum(body: [u8]) -> Text { codec.hex(crc.crc32c(0, body).be_bytes()) }
+
+fn encode(answer: Answer) -> Text {
+  body = json.encode(answer)
+  "{checksum(body)} {body}\n"
+}
+
+fn decode(line: [u8]) -> Answer? {
+  (sum, some(body)) = line.cut(' ') else return none
+  if sum != checksum(body).bytes { return none }
+  json.try_decode<Answer>(try body.utf8())
+}

@@ -1,0 +1,75 @@
+import random
+import ./history { Review }
+import ./sim/disk { Disk }
+import ./stamp { Stamp }
+
+fn answer_to(card: Str, number: Size = 0) -> Answer {
+  Answer {
+    review: Review { card, grade: :right, answered_at: Moment.epoch() },
+    stamp: Stamp { reading: Moment.epoch(), counter: number, device: 0 },
+    number,
+  }
+}
+
+const first = answer_to("gato", 0)
+const second = answer_to("buenos días\n\"¿qué?\"", 1)
+const third = answer_to("pez", 2)
+
+fn saved_answers() -> List<Answer> { Journal.open().1 }
+
+fn reopen_and_append(answer: Answer) {
+  var journal = Journal.open().0
+  journal.append(answer)
+}
+
+test "answers read back as they were saved" (answers: List<Answer>) with Storage = Disk() {
+  var journal = Journal.open().0
+  for answer in answers { journal.append(answer) }
+  expect saved_answers() == answers
+}
+
+test "a last line that's cut anywhere is left out, and written over" with Storage = Disk() {
+  line = encode(second)
+  Storage.write_from(0, concat([encode(first), line.bytes[..each(0..line.size)]]))
+  expect saved_answers() == [first]
+  reopen_and_append(third)
+  expect saved_answers() == [first, third]
+}
+
+test "a last line with any byte changed is left out" with Storage = Disk() {
+  var line = encode(second).into_bytes()
+  at = each(0..line.size)
+  line[at] = if line[at] == '\n' { 0 } else { each(u8(0), '\n', line[at] ^ 1) }
+  Storage.write_from(0, concat([encode(first), line]))
+  expect saved_answers() == [first]
+}
+
+test "damage before the last line is reported, and not skipped" with Storage = Disk() {
+  Storage.write_from(0, encode(first) + encode(second).replace("right", "wrong") + encode(third))
+  expect Journal.open() fails Damaged { line_number: 2 }
+}
+
+test "a save that failed is replaced by the next one" with Storage = Disk() {
+  var journal = Journal.open().0
+  Storage.set_next_sync_failing(true)
+  expect journal.append(second) fails StorageFailed {}
+  journal.append(first)
+  expect saved_answers() == [first]
+}
+
+test "a power cut keeps what was saved, and all or none of what wasn't" with Storage = Disk() {
+  var journal = Journal.open().0, rng = random.new(each(0..20))
+  journal.append(first)
+  Storage.set_next_sync_failing(true)
+  expect journal.append(second) fails StorageFailed {}
+  Storage.cut_power(edit rng)
+  expect saved_answers() == [first] or saved_answers() == [first, second]
+}
+
+test "an unsynced line that was read at a restart survives a power cut" with Storage = Disk() {
+  var rng = random.new(each(0..20))
+  Storage.write_from(0, encode(first))
+  expect saved_answers() == [first]
+  Storage.cut_power(edit rng)
+  expect saved_answers() == [first]
+}

@@ -1,0 +1,48 @@
+// A simulated disk, which loses or tears what wasn't synced when the power is cut.
+import random { Rng }
+import /src/journal { Storage, StorageFailed }
+
+pub type Disk {
+  contents: List<u8> = [],
+  // This many bytes at the start are safe from a power cut.
+  synced: Size = 0,
+  is_next_sync_failing: Bool = false,
+}
+
+pub fn Disk.new() -> Disk { Disk {} }
+
+pub Disk is Storage {
+  fn read(self) -> List<u8> { @contents }
+
+  fn write_from(edit self, offset: Size, bytes: [u8]) {
+    @contents.truncate(offset)
+    @contents.extend(bytes)
+    @synced = min(@synced, offset)
+  }
+
+  fn sync(edit self) {
+    if replace(edit @is_next_sync_failing, false) { fail StorageFailed {} }
+    @synced = @contents.size
+  }
+}
+
+pub fn Disk.set_next_sync_failing(edit self, is_failing: Bool) {
+  @is_next_sync_failing = is_failing
+}
+
+// What a power cut does to the bytes that weren't synced.
+type Tear = kept | lost | cut_short | garbled
+
+pub fn Disk.cut_power(edit self, edit rng: Rng) {
+  if @synced == @contents.size { return }
+
+  somewhere = rng.between(@synced, @contents.size - 1)
+  match Tear.all[rng.below(Tear.all.size)] {
+    :kept => {}
+    :lost => @contents.truncate(@synced)
+    :cut_short => @contents.truncate(somewhere)
+    :garbled => @contents[somewhere] = u8(rng.below(256))
+  }
+
+  @synced = @contents.size
+}

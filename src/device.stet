@@ -1,0 +1,118 @@
+// The rules that each device follows. It's told the time and handed its messages, and the only
+// thing that it reaches by itself is its Storage.
+//
+// An answer is saved before it's held, and only answers that are held are shown or sent. Otherwise
+// a crash could make a device forget an answer that it had sent, and use its number again.
+import ./collection { Collection, Counts }
+import ./history { Answer, Review }
+import ./journal { Damaged, Journal }
+import ./schedule { Factors }
+import ./stamp { DeviceId, Stamp }
+
+pub type Device { pub readonly id: DeviceId, pub readonly collection: Collection, journal: Journal }
+
+// A sync is up to three messages, in this order. Each says all that's needed to act on it, so
+// devices remember nothing about each other, and a sync that breaks off is made up for by the next.
+pub type Message =
+  | hello(Counts)                // This is what I have.
+  | offer(Counts, List<Answer>)  // This is what I have, and here is what you lack.
+  | rest(List<Answer>)           // And here is what you lack.
+
+pub data Merged {
+  answer: Answer,
+  // How many of the card's answers come after this one, and so were run through again.
+  later_answers: Size,
+}
+
+pub data Receipt { merged: List<Merged>, reply: Message? }
+
+// Starts a device from what's in its Storage, which is nothing the first time.
+pub fn Device.start(id: DeviceId, factors: Factors) -> Device {
+  (journal, saved) = Journal.open()
+  var collection = Collection(factors)
+  for index, answer in saved {
+    if not collection.is_next(answer) { fail Damaged { line_number: index + 1 } }
+    _ = collection.add(answer)
+  }
+
+  Device { id, collection, journal }
+}
+
+// Saves an answer that the learner gave on this device.
+pub fn Device.answer(edit self, review: Review) -> Answer {
+  claim if succeeds {
+    result.review == review and @collection.holds(result) and not (old @collection).holds(result)
+  }
+
+  claim if succeeds {
+    every seen: Answer {
+      if (old @collection).holds(seen) { seen.stamp.is_before(result.stamp) }
+    }
+  }
+
+  claim every held: Answer {
+    if (old @collection).holds(held) { @collection.holds(held) }
+  }
+
+  claim if fails { identical(@collection, old @collection) }
+  claim before Collection.add(_, added) { Journal.append(_, added) returned _ }
+
+  answer = Answer {
+    review,
+    stamp: Stamp.next(@collection.latest, review.answered_at, @id),
+    number: @collection.count_from(@id),
+  }
+
+  @journal.append(answer)
+  _ = @collection.add(answer)
+  answer
+}
+
+// Returns the message that begins a sync.
+pub fn Device.hello(self) -> Message { :hello(@collection.counts()) }
+
+pub fn Device.receive(edit self, message: Message) -> Receipt {
+  claim every held: Answer {
+    if (old @collection).holds(held) { @collection.holds(held) }
+  }
+
+  claim before Collection.add(_, added) { Journal.append(_, added) returned _ }
+
+  merged: List<Merged> = match message {
+    :hello(_) => []
+    :offer(_, answers) | :rest(answers) => @merge(answers)
+  }
+
+  Receipt { merged, reply: @reply_to(message) }
+}
+
+fn Device.merge(edit self, answers: [Answer]) -> List<Merged> {
+  claim every held: Answer {
+    if (old @collection).holds(held) { @collection.holds(held) }
+  }
+
+  var merged = List<Merged>()
+  for answer in answers {
+    // Any other is a repeat, or would leave a gap and will be sent again after what it follows.
+    if @collection.is_next(answer) {
+      @journal.append(answer)
+      merged.push(Merged { answer, later_answers: @collection.add(answer) })
+    }
+  }
+
+  merged
+}
+
+fn Device.reply_to(self, message: Message) -> Message? {
+  match message {
+    :hello(theirs) => {
+      ours = @collection.counts()
+      if ours == theirs { none } else { :offer(ours, @collection.missing_from(theirs)) }
+    }
+    :offer(theirs, _) => {
+      missing = @collection.missing_from(theirs)
+      if missing.is_empty() { none } else { :rest(missing) }
+    }
+    :rest(_) => none
+  }
+}

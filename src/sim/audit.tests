@@ -1,0 +1,84 @@
+// An audit that passed everything would hide any bug, so these show it a breach of each rule.
+import /src/schedule { Grade }
+import /src/stamp { Stamp }
+
+fn day(n: Int) -> Moment { Moment.epoch() + 24h * n }
+
+fn answer_on(day_number: Int, device: DeviceId, grade: Grade) -> Answer {
+  Answer {
+    review: Review { card: "gato", grade, answered_at: day(day_number) },
+    stamp: Stamp { reading: day(day_number), counter: 0, device },
+    number: 0,
+  }
+}
+
+const first = answer_on(0, 0, :right)
+const second = answer_on(1, 1, :wrong)
+
+fn showing(answers: List<Answer>, due_day: Int) -> View {
+  Map.of_pairs([("gato", CardView { answers, due: day(due_day) })])
+}
+
+fn audit_of(saved: [Answer]) -> Audit {
+  var audit = Audit(Factors { right: 2, wrong: 0.5 })
+  for answer in saved {
+    audit.note_attempt(answer.review)
+    audit.note_saved(answer.stamp.device, answer.review, answer)
+  }
+
+  audit
+}
+
+fn Audit.broken(self) -> List<Rule> {
+  Rule.all.filter(rule => @violations.any(violation => violation.rule == rule))
+}
+
+fn broken_at_end(saved: [Answer], views: [View]) -> List<Rule> {
+  var audit = audit_of(saved)
+  audit.check_settled(views)
+  audit.broken()
+}
+
+test "devices that did everything right pass" {
+  view = showing([first, second], 2)
+  expect broken_at_end([first, second], [view, view]) == []
+}
+
+test "a due date that follows the order of arrival is caught" {
+  expect broken_at_end([first, second], [showing([second, first], 1)]) == [:replayed]
+}
+
+test "devices that disagree are caught" {
+  views = [showing([first, second], 2), showing([first, second], 3)]
+  expect broken_at_end([first, second], views) == [:agreed, :replayed]
+}
+
+test "an answer that never arrived is caught" {
+  expect broken_at_end([first, second], [showing([first], 2)]) == [:kept]
+  expect broken_at_end([first], [showing([first], 2), View()]) == [:agreed, :kept]
+}
+
+test "an answer that counts twice is caught, even under a new stamp" {
+  again = Answer { ..first, stamp: Stamp { ..first.stamp, counter: each(0, 1) } }
+  expect broken_at_end([first], [showing([first, again], 4)]) == [:counted_once]
+}
+
+test "an answer that a crash interrupted may survive or not" {
+  var audit = audit_of([first])
+  audit.note_attempt(second.review)
+  audit.check_settled([each(showing([first], 2), showing([first, second], 2))])
+  expect audit.broken() == []
+}
+
+test "an answer that a restart forgot is caught" {
+  var audit = audit_of([first, second])
+  audit.check_restart(0, showing([first, second], 2), each(showing([first], 2), View()))
+  expect audit.broken() == [:kept]
+}
+
+test "a stamp that's behind what its device had seen is caught" {
+  var audit = audit_of([second])
+  audit.note_seen(0, second)
+  audit.note_saved(0, first.review, first)
+  expect audit.broken() == [:ordered]
+}

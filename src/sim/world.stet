@@ -1,0 +1,247 @@
+// Devices, their disks and clocks, and the network between them, in simulated time. Every choice
+// comes from the seed, so a run repeats exactly.
+import random { Rng }
+import /src/device { Device, Merged, Message }
+import /src/history { Answer, Review }
+import /src/journal { Damaged, Storage, StorageFailed }
+import /src/schedule { Factors, Grade }
+import /src/stamp { DeviceId }
+import ./audit { Audit, CardView, View }
+import ./disk { Disk }
+import ./network { Fate, Faults, Network, Packet }
+
+// 2027-01-01 00:00 UTC.
+pub const start_time = Moment.from_seconds(1_798_761_600)
+const sync_interval = 1h
+
+pub data Settings { seed: Int, factors: Factors, faults: Faults }
+
+// When the app is killed, what it wrote but didn't sync stays in the disk's cache.
+pub type Crash = kill | power_cut
+
+pub type Event =
+  | answered(Answer)
+  | interrupted(Review)   // The device crashed before it could confirm this.
+  | not_answered(Review)  // The device was down.
+  | sent(DeviceId, Message, Fate)
+  | received(DeviceId, Message, List<Merged>)
+  | missed(DeviceId, Message)  // The device was offline or down when this arrived.
+  | went_online
+  | went_offline
+  | clock_set(Duration)
+  | crashed(Crash)
+  | restarted
+
+// Is told of each thing that happens, with the true time and the device that it happens to.
+pub port Observer {
+  note(at: Moment, device: DeviceId, event: Event)
+}
+
+// A device that's down keeps what it last showed, only so that the audit can check its restart.
+type Status = running(Device) | down(View)
+
+type Node {
+  status: Status = :down(View()),
+  disk: Disk = Disk(),
+  is_online: Bool = true,
+  clock_error: Duration = 0s,
+  // How the device will crash when its disk next fails to sync.
+  coming_crash: Crash? = none,
+}
+
+pub type World {
+  pub readonly now: Moment,
+  pub readonly audit: Audit,
+  factors: Factors,
+  nodes: List<Node>,
+  network: Network,
+  next_sync: Moment,
+  rng: Rng,
+}
+
+pub fn World.new(device_count: Size, settings: Settings) -> World {
+  var world = World {
+    now: start_time,
+    audit: Audit(settings.factors),
+    factors: settings.factors,
+    nodes: List.filled_by(device_count, _ => Node {}),
+    network: Network(settings.faults),
+    next_sync: start_time + sync_interval,
+    rng: random.new(settings.seed),
+  }
+
+  for id in 0..device_count { _ = world.boot(id) }
+  world
+}
+
+pub fn World.device_count(self) -> Size { @nodes.size }
+
+pub fn World.is_online(self, id: DeviceId) -> Bool { @nodes[id].is_online }
+
+pub fn World.clock(self, id: DeviceId) -> Moment { @now + @nodes[id].clock_error }
+
+// Returns none while the device is down.
+pub fn World.device(self, id: DeviceId) -> read Device? {
+  if @nodes[id].status is :running(running) { running } else { none }
+}
+
+pub fn view_of(running: Device) -> View {
+  var view = View()
+  for card, past in running.collection.by_card {
+    view[card] = CardView { answers: past.answers, due: running.collection.due(card) }
+  }
+
+  view
+}
+
+// ---- What a run can do to a device
+
+pub fn World.answer(edit self, id: DeviceId, card: Str, grade: Grade) {
+  review = Review { card, grade, answered_at: @clock(id) }
+  edit node = @nodes[id]
+  :running(running) = edit node.status else {
+    Observer.note(@now, id, :not_answered(review))
+    return
+  }
+
+  @audit.note_attempt(review)
+  answer = with Storage = edit node.disk { running.answer(review) } catch StorageFailed(_) {
+    Observer.note(@now, id, :interrupted(review))
+    @crash_as_planned(id)
+    return
+  }
+
+  @audit.note_saved(id, review, answer)
+  Observer.note(@now, id, :answered(answer))
+}
+
+pub fn World.set_online(edit self, id: DeviceId, is_online: Bool) {
+  if replace(edit @nodes[id].is_online, is_online) == is_online { return }
+  Observer.note(@now, id, if is_online { :went_online } else { :went_offline })
+}
+
+// Sets how far the device's clock is ahead of the true time.
+pub fn World.set_clock(edit self, id: DeviceId, error: Duration) {
+  @nodes[id].clock_error = error
+  Observer.note(@now, id, :clock_set(error))
+}
+
+// A power cut still reaches the disk of a device that's already down.
+pub fn World.crash(edit self, id: DeviceId, crash: Crash) {
+  edit node = @nodes[id]
+  if node.status is :running(running) {
+    view = view_of(running)
+    @audit.check_device(id, view)
+    node.status = :down(view)
+  }
+
+  if crash is :power_cut { node.disk.cut_power(edit @rng) }
+  Observer.note(@now, id, :crashed(crash))
+}
+
+// Makes the device crash in the middle of its next save, or with none, calls that off.
+pub fn World.plan_crash(edit self, id: DeviceId, crash: Crash?) {
+  @nodes[id].coming_crash = crash
+  @nodes[id].disk.set_next_sync_failing(crash is not none)
+}
+
+fn World.crash_as_planned(edit self, id: DeviceId) {
+  @crash(id, @nodes[id].coming_crash.take() else panic("a disk only fails for a planned crash"))
+}
+
+// Does nothing to a device that's running.
+pub fn World.restart(edit self, id: DeviceId) {
+  if @nodes[id].status is :running(_) { return }
+  if @boot(id) { Observer.note(@now, id, :restarted) } else { @crash_as_planned(id) }
+}
+
+// Returns false if the disk failed.
+fn World.boot(edit self, id: DeviceId) -> Bool {
+  edit node = @nodes[id]
+  started = with Storage = edit node.disk { Device.start(id, @factors) } catch failure {
+    match failure {
+      StorageFailed(_) => return false
+      Damaged(_) => panic("a crash can only tear a journal's last line")
+    }
+  }
+
+  if node.status is :down(before) { @audit.check_restart(id, before, view_of(started)) }
+  node.status = :running(started)
+  true
+}
+
+// ---- Time and messages
+
+// Lets time pass. Each hour, every device that can begins a sync with another, chosen at random.
+pub fn World.wait_until(edit self, time: Moment) {
+  while @next_sync <= time {
+    @deliver_until(@next_sync)
+    @next_sync += sync_interval
+    if @nodes.size < 2 { continue }
+    for id in 0..@nodes.size {
+      @begin_sync(id, (id + 1 + @rng.below(@nodes.size - 1)) % @nodes.size)
+    }
+  }
+
+  @deliver_until(time)
+}
+
+fn World.begin_sync(edit self, from: DeviceId, to: DeviceId) {
+  if @is_online(from) and @device(from) is some(running) {
+    @send(Packet { from, to, message: running.hello() })
+  }
+}
+
+fn World.send(edit self, packet: Packet) {
+  fate = @network.send(packet, @now, edit @rng)
+  Observer.note(@now, packet.from, :sent(packet.to, packet.message, fate))
+}
+
+fn World.deliver_until(edit self, time: Moment) {
+  while @network.take_arrival(time) is some(arrival) {
+    @now = arrival.at
+    @deliver(arrival.packet)
+  }
+
+  @now = max(@now, time)
+}
+
+fn World.deliver(edit self, packet: Packet) {
+  id = packet.to
+  edit node = @nodes[id]
+  if node.is_online and edit node.status is :running(running) {
+    receipt = with Storage = edit node.disk {
+      running.receive(packet.message)
+    } catch StorageFailed(_) {
+      @crash_as_planned(id)
+      return
+    }
+
+    for merged in receipt.merged { @audit.note_seen(id, merged.answer) }
+    Observer.note(@now, id, :received(packet.from, packet.message, receipt.merged))
+    if receipt.reply is some(message) { @send(Packet { from: id, to: packet.from, message }) }
+  } else {
+    Observer.note(@now, id, :missed(packet.from, packet.message))
+  }
+}
+
+// Ends the run, and returns what each device then shows. Every device comes back, messages are no
+// longer lost, and each pair of devices gets just one more sync, which has to be enough.
+pub fn World.settle(edit self) -> List<View> {
+  @network.stop_losing()
+  for id in 0..@nodes.size {
+    @plan_crash(id, none)
+    @restart(id)
+    @set_online(id, true)
+  }
+
+  for from in 0..@nodes.size {
+    for to in from + 1..@nodes.size { @begin_sync(from, to) }
+  }
+
+  while @network.next_arrival_time() is some(time) { @deliver_until(time) }
+
+  views = List.filled_by(@nodes.size, id => view_of(@device(id) else panic("it was restarted")))
+  @audit.check_settled(views)
+  views
+}

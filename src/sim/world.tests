@@ -1,0 +1,97 @@
+import ./network { Percent }
+
+type Events { all: List<Event> = [] }
+
+Events is Observer {
+  fn note(edit self, _at: Moment, _device: DeviceId, event: Event) { @all.push(event) }
+}
+
+with Observer = Events {}
+
+const factors = Factors { right: 2, wrong: 0.5 }
+const no_faults = Faults { loss: 0, repeats: 0, max_delay: 0s }
+
+fn World.wait(edit self, time: Duration) { @wait_until(@now + time) }
+
+fn World.due(self, id: DeviceId) -> Moment? { (try @device(id)).collection.due("gato") }
+
+test "an offline device neither sends nor receives, and catches up when it's back" {
+  var world = World(2, Settings { seed: 1, factors, faults: no_faults })
+  world.set_online(0, false)
+  world.answer(0, "gato", :right)
+  world.wait(24h)
+  world.answer(1, "gato", :wrong)
+  world.wait(24h)
+  expect world.due(0) == start_time + 48h and world.due(1) == start_time + 36h
+
+  world.set_online(0, true)
+  world.wait(1h)
+  expect world.due(0) == start_time + 48h and world.due(1) == start_time + 48h
+}
+
+test "an answer that a power cut interrupts survives on every device or on none" {
+  var outcomes = Set<Int>()
+  for seed in 0..20 {
+    var world = World(2, Settings { seed, factors, faults: no_faults })
+    world.plan_crash(0, :power_cut)
+    world.answer(0, "gato", :right)
+    expect world.device(0) is none
+    views = world.settle()
+    expect views[0] == views[1] and world.audit.violations.is_empty()
+    outcomes.add(views[0].size)
+  }
+
+  expect outcomes == Set.of([0, 1])
+}
+
+type Id = Int where 0 <= it <= 2
+type Card = gato | perro
+type Hours = Int where -30 <= it <= 30
+
+type Step =
+  | answer(Id, Card, Grade)
+  | all_answer_at_once(Card, Grade, Grade, Grade)
+  | wait(minutes: u8)
+  | set_online(Id, Bool)
+  | set_clock(Id, Hours)
+  | crash(Id, Crash)
+  | plan_crash(Id, Crash)
+  | restart(Id)
+
+fn World.take_step(edit self, step: Step) {
+  match step {
+    :answer(id, card, grade) => @answer(id, card.name, grade)
+    :all_answer_at_once(card, a, b, c) => for id, grade in [a, b, c] {
+      @answer(id, card.name, grade)
+    }
+    :wait(minutes) => @wait(1m * minutes)
+    :set_online(id, is_online) => @set_online(id, is_online)
+    :set_clock(id, hours) => @set_clock(id, 1h * hours)
+    :crash(id, crash) => @crash(id, crash)
+    :plan_crash(id, crash) => @plan_crash(id, crash)
+    :restart(id) => @restart(id)
+  }
+}
+
+test "every rule holds, whatever happens" (
+  steps: List<Step>,
+  seed: Int,
+  loss: Percent,
+  repeats: Percent,
+) {
+  var world = World(3, Settings { seed, factors, faults: Faults { loss, repeats, max_delay: 3h } })
+  for step in steps {
+    world.take_step(step)
+    for id in 0..3 {
+      if world.device(id) is some(running) { world.audit.check_device(id, view_of(running)) }
+    }
+  }
+
+  views = world.settle()
+  expect world.audit.violations.keys() == []
+  for event in Observer.all {
+    if event is :answered(answer) {
+      expect views.all(view => view[answer.review.card].answers.count(held => held == answer) == 1)
+    }
+  }
+}

@@ -1,0 +1,65 @@
+import /src/schedule { Factors }
+import ./network { Faults }
+import ./world { Event, Observer, Settings }
+
+type Events { all: List<Event> = [] }
+
+Events is Observer {
+  fn note(edit self, _at: Moment, _device: DeviceId, event: Event) { @all.push(event) }
+}
+
+with Observer = Events {}
+
+const stormy = Plan {
+  days: 10,
+  cards: ["gato", "perro", "pez", "ave"],
+  sitting: 3,
+  recall: 40,
+  offline: 50,
+  crashes: 100,
+  skew: 48h,
+}
+
+fn settled(plan: Plan, seed: Int) -> World {
+  var simulated = World(4, Settings {
+    seed,
+    factors: Factors { right: 1.3, wrong: 0.3 },
+    faults: Faults { loss: 30, repeats: 30, max_delay: 12h },
+  })
+
+  run(edit simulated, plan, seed)
+  _ = simulated.settle()
+  simulated
+}
+
+test "every rule holds in a made-up run" (seed: Int) {
+  expect settled(stormy, seed).audit.violations.keys() == []
+}
+
+test "a made-up run reaches each kind of trouble" {
+  expect settled(Plan { ..stormy, days: 60 }, 1).audit.violations.keys() == []
+
+  events = Observer.all
+  expect events.any(event => event is :sent(_, _, :lost))
+  expect events.any(event => event is :sent(_, :offer(_, _), :repeated))
+  expect events.any(event => event is :missed(_, _))
+  expect events.any(event => event is :interrupted(_))
+  expect events.any(event => event is :crashed(:kill))
+  expect events.any(event => event is :crashed(:power_cut))
+  expect events.any(event => event is :answered(answer) and answer.stamp.counter > 0)
+  expect events.any(
+    event => event is :received(_, _, merged) and merged.any(m => m.later_answers > 0)
+  )
+}
+
+test "the learner leaves a card alone until it's due" {
+  calm = Plan { ..stormy, days: 2, recall: 100, offline: 0, crashes: 0, skew: 0s, cards: ["gato"] }
+  var simulated = World(1, Settings {
+    seed: 1,
+    factors: Factors { right: 2, wrong: 0.5 },
+    faults: Faults { loss: 0, repeats: 0, max_delay: 0s },
+  })
+
+  run(edit simulated, calm, 1)
+  expect Observer.all.count(event => event is :answered(_)) == 1
+}

@@ -18,6 +18,13 @@ pub type Message =
   | offer(Counts, List<Answer>)  // This is what I have, and here is what you lack.
   | rest(List<Answer>)           // And here is what you lack.
 
+pub fn Message.answers(self) -> [Answer] {
+  match self {
+    :hello(_) => []
+    :offer(_, answers) | :rest(answers) => answers
+  }
+}
+
 pub data Merged {
   answer: Answer,
   // How many of the card's answers come after this one, and so were run through again.
@@ -78,11 +85,7 @@ pub fn Device.receive(edit self, message: Message) -> Receipt {
 
   claim before Collection.add(_, added) { Journal.append(_, added) returned _ }
 
-  merged: List<Merged> = match message {
-    :hello(_) => []
-    :offer(_, answers) | :rest(answers) => @merge(answers)
-  }
-
+  merged = @merge(message.answers())
   Receipt { merged, reply: @reply_to(message) }
 }
 

@@ -1,0 +1,155 @@
+// Puts a run into words: a line for each event, the totals, the due dates and the verdict.
+import printf
+import time
+import unicode
+import ./device { Message }
+import ./history { Answer, Review }
+import ./sim/audit { Rule, View, Violation }
+import ./sim/world { Event, Observer }
+import ./stamp { DeviceId }
+
+pub type Detail = totals | events | messages
+
+type Totals {
+  saved: Int = 0,
+  interrupted: Int = 0,
+  merged: Int = 0,
+  late: Int = 0,
+  repeats_ignored: Int = 0,
+  sent: Int = 0,
+  lost: Int = 0,
+  repeated: Int = 0,
+  missed: Int = 0,
+  crashes: Int = 0,
+}
+
+// Counts a run's events, and prints as many of them as `detail` asks for.
+pub type Reporter { names: List<Text>, detail: Detail, totals: Totals = Totals {} }
+
+pub fn Reporter.new(take names: List<Text>, detail: Detail) -> Reporter {
+  Reporter { names, detail }
+}
+
+pub Reporter is Observer {
+  fn note(edit self, at: Moment, id: DeviceId, event: Event) {
+    @totals.count(event)
+    if @detail is :totals { return }
+    for line in @describe(event) {
+      Console.print(printf.replace_control_chars("{date_and_time(at)}  {@names[id]} {line}"))
+    }
+  }
+}
+
+fn Totals.count(edit self, event: Event) {
+  match event {
+    :answered(_) => @saved += 1
+    :interrupted(_) => @interrupted += 1
+    :sent(_, _, fate) => {
+      @sent += 1
+      if fate is :lost { @lost += 1 }
+      if fate is :repeated { @repeated += 1 }
+    }
+    :received(_, message, merged) => {
+      @merged += merged.size
+      @late += merged.count(one => one.later_answers > 0)
+      @repeats_ignored += message.answers().size - merged.size
+    }
+    :missed(_, _) => @missed += 1
+    :crashed(_) => @crashes += 1
+    :not_answered(_) | :went_online | :went_offline | :clock_set(_) | :restarted => {}
+  }
+}
+
+fn Reporter.describe(self, event: Event) -> List<Text> {
+  match event {
+    :answered(answer) => ["saves {@answer_text(answer)}"]
+    :interrupted(review) => ["is interrupted while saving {review_text(review)}"]
+    :not_answered(review) => ["is down, and can't take {review_text(review)}"]
+    :sent(to, message, fate) => @traffic(
+      "sends {message_text(message)} to {@names[to]}" + match fate {
+        :sent => ""
+        :lost => ", which is lost"
+        :repeated => ", which is repeated"
+      }
+    )
+    :received(from, message, merged) => {
+      @traffic("gets {message_text(message)} from {@names[from]}") + merged.map(one => {
+        later = one.later_answers.with_noun("later answer", "later answers")
+        "merges {@answer_text(one.answer)}"
+          + if one.later_answers > 0 { ", before {later}" } else { "" }
+      })
+    }
+    :missed(from, message) => @traffic("misses {message_text(message)} from {@names[from]}")
+    :went_online => ["goes online"]
+    :went_offline => ["goes offline"]
+    :clock_set(error) => {
+      direction = if error < 0s { "behind" } else { "ahead" }
+      ["has its clock set {time.format_duration(error.abs())} {direction}"]
+    }
+    :crashed(:kill) => ["crashes"]
+    :crashed(:power_cut) => ["loses power"]
+    :restarted => ["restarts"]
+  }
+}
+
+fn Reporter.traffic(self, take line: Text) -> List<Text> {
+  if @detail is :messages { [line] } else { [] }
+}
+
+fn date_and_time(at: Moment) -> Text { "{time.date(at)} {time.time_of_day(at.round_down(1s))}" }
+
+fn review_text(review: Review) -> Text { "\"{review.card}\" {review.grade}" }
+
+fn Reporter.answer_text(self, answer: Answer) -> Text {
+  at = answer.stamp
+  "{review_text(answer.review)} [{date_and_time(at.reading)} +{at.counter} {@names[at.device]}]"
+}
+
+fn message_text(message: Message) -> Text {
+  answers = message.answers().size.with_noun("answer", "answers")
+  match message {
+    :hello(_) => "a hello"
+    :offer(_, _) => "an offer of {answers}"
+    :rest(_) => "a reply of {answers}"
+  }
+}
+
+pub fn Reporter.totals_text(self) -> Text {
+  totals = @totals
+  """
+    Answers:  {totals.saved} saved, {totals.interrupted} interrupted by a crash
+    Merges:   {totals.merged} made, {totals.late} of them late, {totals.repeats_ignored} repeats ignored
+    Messages: {totals.sent} sent, {totals.lost} lost, {totals.repeated} repeated, {totals.missed} missed
+    Crashes:  {totals.crashes}
+    """
+}
+
+// Has a row for each card and a column for each device. A device that's down has no view.
+pub fn due_table(names: [Text], views: [View?]) -> Text {
+  var cards = Set<Text>()
+  for view in views {
+    if view is some(shown) { cards.extend(shown.keys()) }
+  }
+
+  var rows: List<List<Text>> = [["card"] + copy names]
+  for card in cards.keys().sorted() { rows.push([card] + views.map(view => due_cell(view, card))) }
+  unicode.format_table(rows, [])
+}
+
+fn due_cell(view: View?, card: Str) -> Text {
+  cards = view else return "down"
+  shown = cards.get(card) else return "new"
+  due = shown.due else return "new"
+  "{date_and_time(due)} ({shown.answers.size})"
+}
+
+// Has a line for each rule, which names the first place that it was broken.
+pub fn verdict(names: [Text], violations: [Violation]) -> Text {
+  Rule.all
+    .map(rule => {
+      first = violations.first_where(violation => violation.rule == rule)
+        else return "ok      {rule.text}"
+      printf.replace_control_chars("BROKEN  {rule.text}: \"{first.card}\" on {names[first.device]}")
+    })
+    .join("\n")
+}

@@ -126,9 +126,11 @@ pub fn World.set_clock(edit self, id: DeviceId, error: Duration) {
   Observer.note(@now, id, :clock_set(error))
 }
 
-// A power cut still reaches the disk of a device that's already down.
+// If the device is already down there's no app to kill, but a power cut still reaches its disk.
 pub fn World.crash(edit self, id: DeviceId, crash: Crash) {
   edit node = @nodes[id]
+  if node.status is :down(_) and crash is :kill { return }
+
   if node.status is :running(running) {
     view = view_of(running)
     @audit.check_device(id, view)

@@ -44,6 +44,13 @@ test "an answer that a power cut interrupts survives on every device or on none"
   expect outcomes == Set.of([0, 1])
 }
 
+test "a device that's down can't be killed again" {
+  var world = World(1, Settings { seed: 1, factors, faults: no_faults })
+  world.crash(0, :kill)
+  world.crash(0, :kill)
+  expect Observer.all == [:crashed(:kill)]
+}
+
 type Id = Int where 0 <= it <= 2
 type Card = gato | perro
 type Hours = Int where -30 <= it <= 30

@@ -1,7 +1,9 @@
 // The command, which sets up a simulated run and prints its report.
 import cli
+import io
 import ./report { Detail, Reporter }
 import ./schedule { Factors, RightFactor, WrongFactor }
+import ./script { Script }
 import ./sim/learner { Plan }
 import ./sim/network { Faults, Percent, Span }
 import ./sim/world { Observer, Settings, World }
@@ -19,7 +21,8 @@ data Options {
 }
 
 type Command =
-  | simulate(Simulate)  // make up a learner's days, with crashes and wrong clocks
+  | simulate(Simulate)      // make up a learner's days, with crashes and wrong clocks
+  | play(script: cli.File)  // follow the steps in a script
 
 type Count = Int where 1 <= it <= 4_294_967_295
 type Days = Int where 0 <= it <= 36_500
@@ -38,6 +41,9 @@ data Simulate {
 Options is cli.Cli { detail as "--detail", command as "COMMAND" }
 Simulate is cli.Cli
 
+// What happens to the devices in a run.
+type Story = made_up(Plan) | scripted(Script)
+
 const first_device_names: List<Text> = ["phone", "laptop", "tablet"]
 
 fn simulate(options: Options, chosen: Simulate) -> u8 {
@@ -53,11 +59,38 @@ fn simulate(options: Options, chosen: Simulate) -> u8 {
     skew: chosen.skew,
   }
 
-  run(options, names, plan)
+  run(options, names, :made_up(plan))
 }
 
-// Carries out the plan in a new world, settles it and prints the report. Returns the exit code.
-fn run(options: Options, names: [Text], plan: Plan) -> u8 {
+fn play(options: Options, file: cli.File) -> u8 {
+  text = io.read_text(file.path()) catch e { return io.report(2, "vocab-merge: {e}") }
+  parsed = script.parse(text) catch e {
+    return io.report(2, "vocab-merge: line {e.line_number}: {e.problem.message}")
+  }
+
+  run(options, parsed.names, :scripted(parsed))
+}
+
+fn follow(edit simulated: World, written: Script) {
+  for step in written.steps {
+    match step {
+      :answer(id, grade, card) => simulated.answer(id, card, grade)
+      :wait(pause) => simulated.wait_until(simulated.now + pause)
+      :set_online(id, is_online) => simulated.set_online(id, is_online)
+      :set_clock(id, error) => simulated.set_clock(id, error)
+      :crash(id, crash) => simulated.crash(id, crash)
+      :crash_while_saving(id, crash) => simulated.plan_crash(id, crash)
+      :restart(id) => simulated.restart(id)
+      :show => {
+        Console.print("Due dates at {report.date_and_time(simulated.now)}:")
+        Console.print(report.due_table(written.names, simulated.inspect()))
+      }
+    }
+  }
+}
+
+// Acts out the story in a new world, settles it and prints the report. Returns the exit code.
+fn run(options: Options, names: [Text], story: Story) -> u8 {
   var reporter = Reporter(names, options.detail)
   var simulated = World(names.size, Settings {
     seed: options.seed,
@@ -66,7 +99,11 @@ fn run(options: Options, names: [Text], plan: Plan) -> u8 {
   })
 
   views = with Observer = edit reporter {
-    learner.run(edit simulated, plan, options.seed)
+    match story {
+      :made_up(plan) => learner.run(edit simulated, plan, options.seed)
+      :scripted(written) => follow(edit simulated, written)
+    }
+
     simulated.settle()
   }
 
@@ -83,5 +120,6 @@ fn main() -> u8 {
   options = cli.read<Options>("vocab-merge") catch e { return cli.report(e) }
   match options.command {
     :simulate(chosen) => simulate(options, chosen)
+    :play(file) => play(options, file)
   }
 }

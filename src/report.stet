@@ -96,7 +96,7 @@ fn Reporter.traffic(self, take line: Text) -> List<Text> {
   if @detail is :messages { [line] } else { [] }
 }
 
-fn date_and_time(at: Moment) -> Text { "{time.date(at)} {time.time_of_day(at.round_down(1s))}" }
+pub fn date_and_time(at: Moment) -> Text { "{time.date(at)} {time.time_of_day(at.round_down(1s))}" }
 
 fn review_text(review: Review) -> Text { "\"{review.card}\" {review.grade}" }
 

@@ -31,9 +31,11 @@ pub table Problem | message: LogLine {
 
 pub data Invalid { line_number: Int, problem: Problem }
 
+const byte_order_mark = "\u{feff}"
+
 pub fn parse(text: Str) -> Script {
   var names = List<Text>(), steps = List<Step>(), length = 0s
-  for index, line in text.lines() {
+  for index, line in text.trim_prefix(byte_order_mark).lines() {
     words = line.words().list()
     if words.is_empty() or words[0].starts_with("#") { continue }
 

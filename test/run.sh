@@ -12,3 +12,13 @@ done
 
 # Two years of a serious learner.
 run simulate --days 730 --devices 5 --cards 5000 --sitting 50 --crashes 2
+
+# Two devices answer one card 5,000 times each while apart, so nearly every answer arrives late.
+{
+  printf 'devices phone laptop\noffline phone\n'
+  for _ in $(seq 5000); do
+    printf 'answer phone right gato\nanswer laptop wrong gato\nwait 1m\n'
+  done
+} > script
+run play script
+grep -q '^gato .*(10000) .*(10000)$' out

@@ -85,7 +85,17 @@ pub fn World.device(self, id: DeviceId) -> read Device? {
   if @nodes[id].status is :running(running) { running } else { none }
 }
 
-pub fn view_of(running: Device) -> View {
+// Audits what each device shows now, and returns it. A device that's down shows nothing.
+pub fn World.inspect(edit self) -> List<View?> {
+  views = List.filled_by(@nodes.size, id => @device(id).map(running => view_of(running)))
+  for id, view in views {
+    if view is some(shown) { @audit.check_device(id, shown) }
+  }
+
+  views
+}
+
+fn view_of(running: Device) -> View {
   var view = View()
   for card, past in running.collection.by_card {
     view[card] = CardView { answers: past.answers, due: running.collection.due(card) }

@@ -89,9 +89,7 @@ test "every rule holds, whatever happens" (
   var world = World(3, Settings { seed, factors, faults: Faults { loss, repeats, max_delay: 3h } })
   for step in steps {
     world.take_step(step)
-    for id in 0..3 {
-      if world.device(id) is some(running) { world.audit.check_device(id, view_of(running)) }
-    }
+    _ = world.inspect()
   }
 
   views = world.settle()

@@ -78,7 +78,16 @@ pub fn Collection.add(edit self, answer: Answer) -> Size {
 }
 
 // Returns none for a card that has never been answered.
-pub fn Collection.due(self, card: Str) -> Moment? { (try @by_card.get(card)).due() }
+pub fn Collection.due(self, card: Str) -> Moment? {
+  claim if @by_card.get(card) is some(past) and past.answers.last() is some(last) {
+    result
+      == last.review.answered_at + Duration.from_seconds(history.wait_after(past.answers, @factors))
+  } else {
+    result is none
+  }
+
+  (try @by_card.get(card)).due()
+}
 
 pub proof fn same_answers_give_same_due_dates(a: Collection, b: Collection, card: Text) {
   require a.factors == b.factors

@@ -83,6 +83,10 @@ pub fn Device.receive(edit self, message: Message) -> Receipt {
     if (old @collection).holds(held) { @collection.holds(held) }
   }
 
+  claim every held: Answer {
+    if @collection.holds(held) { (old @collection).holds(held) or message.answers().has(held) }
+  }
+
   claim before Collection.add(_, added) { Journal.append(_, added) returned _ }
 
   merged = @merge(message.answers())
@@ -92,6 +96,10 @@ pub fn Device.receive(edit self, message: Message) -> Receipt {
 fn Device.merge(edit self, answers: [Answer]) -> List<Merged> {
   claim every held: Answer {
     if (old @collection).holds(held) { @collection.holds(held) }
+  }
+
+  claim every held: Answer {
+    if @collection.holds(held) { (old @collection).holds(held) or answers.has(held) }
   }
 
   var merged = List<Merged>()

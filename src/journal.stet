@@ -48,6 +48,7 @@ pub fn Journal.open() -> (Journal, List<Answer>) {
 
 // Once this has returned, the answer survives any crash. If it fails, the answer may or may not.
 pub fn Journal.append(edit self, answer: Answer) {
+  claim if succeeds { Storage.write_from returned _ }
   claim if succeeds {
     after Storage.write_from returned _ { Storage.sync returned _ }
   }

@@ -22,3 +22,17 @@
    been had the answer come on time.
 6. A right answer lengthens a card's wait by my factor and a wrong one shortens it by my other
    factor. Neither ever does the opposite.
+
+## Other rules that a user would notice
+- An answer that a crash interrupts before it's confirmed either counts once on every device or on
+  none. If the learner gives it again, that's a new answer.
+- Two answers to one card on two devices both count, however close together they are.
+- Of two answers with the same reading and counter, the one from the device named first comes first.
+- Factors have up to three decimal places. The right one is above 1, and the wrong one is from 0 to
+  below 1. Waits are whole seconds, rounded up after a right answer and down after a wrong one.
+- A device refuses to start if its journal has a damaged line before a good one, a gap or a repeat.
+  A damaged last line is taken for a torn write, and is dropped.
+- Cards are told apart by their exact spelling. In a script, a run of spaces counts as one.
+- In a script, an answer on a device that's down is not given, and `--detail events` says so.
+- A run starts on 2027-01-01, and times are in UTC. Its length, a delay and a clock's error can each
+  be up to 36,500 days, so that every date fits in the calendar.

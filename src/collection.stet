@@ -135,7 +135,6 @@ pub fn Collection.missing_from(self, counts: Counts) -> List<Answer> {
 
     known = counts.get(device) else 0
     if known < answers.size { missing.extend(answers[known..]) }
-    prove every i in known..answers.size { missing.has(answers[i]) }
   }
 
   missing

@@ -62,6 +62,7 @@ pub fn History.insert(edit self, answer: Answer) -> Size {
   @answers.insert(place, answer)
   @waits.truncate(place)
   for i in place..@answers.size {
+    // The waits before this answer are up to date.
     invariant @waits.size == i
     invariant every j, wait in @waits { wait == wait_after(@answers[..j + 1], @factors) }
 

@@ -1,5 +1,6 @@
 // These tests run the real main on a simulated machine.
 import server/scenarios { CommandResult, run_command, write_file }
+import ./journal { Storage }
 
 fn with_tool(scene: fn()) { scenarios.run(main, autostart: false, scene) }
 
@@ -154,5 +155,34 @@ test "a script that can't be read or has a mistake isn't run at all" with scenar
       == CommandResult { exit_code: 2, stderr: "vocab-merge: \"x\": no such file or folder\n" }
     expect play_script("devices a\nshow\nkill b")
       == CommandResult { exit_code: 2, stderr: "vocab-merge: line 3: no device has that name\n" }
+  })
+}
+
+// Makes the next starts of a device find an empty disk, whatever was saved on it.
+fn blank_disk_for(starts: Size) {
+  for _ in 0..starts { Storage.read.answer_next([]) }
+}
+
+test "a script's run that breaks a rule says which, and exits with 1" with scenarios {
+  with_tool(() => {
+    blank_disk_for(starts: 2)
+    result = play_script("devices phone\nanswer phone right gato\nkill phone")
+    expect result.exit_code == 1 and result.stderr == ""
+    expect result.stdout.ends_with("""
+      ok      devices that hold the same answers show the same due dates
+      BROKEN  no saved answer is lost, and each reaches every device: "gato" on phone
+      ok      no answer counts twice
+      ok      each answer is stamped after all that its device had seen
+      ok      each due date follows from the card's answers in timestamp order
+
+      """)
+  })
+}
+
+test "a made-up run that breaks a rule exits with 1" with scenarios {
+  with_tool(() => {
+    blank_disk_for(starts: 5)
+    result = run_command("simulate --devices 1 --crashes 100")
+    expect result.exit_code == 1 and result.stdout.contains("BROKEN  no saved answer is lost")
   })
 }

@@ -1,3 +1,5 @@
+import /src/stamp { Stamp }
+import ./audit { Rule }
 import ./network { Percent }
 
 type Events { all: List<Event> = [] }
@@ -99,4 +101,94 @@ test "every rule holds, whatever happens" (
       expect views.all(view => view[answer.review.card].answers.count(held => held == answer) == 1)
     }
   }
+}
+
+// ---- Sound devices never break a rule, so these tamper with one to show that the audit is
+// watching
+
+fn World.broken(self) -> List<(Rule, DeviceId)> {
+  @audit.violations.map(violation => (violation.rule, violation.device))
+}
+
+// Swaps a running device for one that holds just these answers, without telling the audit.
+fn World.tamper(edit self, id: DeviceId, answers: List<Answer>, its_factors: Factors = factors) {
+  edit node = @nodes[id]
+  node.disk = Disk()
+  with Storage = edit node.disk {
+    var impostor = Device.start(id, its_factors)
+    _ = impostor.receive(:rest(answers))
+    node.status = :running(impostor)
+  }
+}
+
+fn World.held(self, id: DeviceId) -> List<Answer> {
+  (@device(id) else panic("it's running")).collection.missing_from(Map())
+}
+
+fn world_with_one_answer(device_count: Size) -> World {
+  var world = World(device_count, Settings { seed: 1, factors, faults: no_faults })
+  world.answer(0, "gato", :right)
+  world
+}
+
+test "the last sync notices a saved answer that no device has" {
+  var world = world_with_one_answer(2)
+  world.tamper(0, [])
+  _ = world.settle()
+  expect world.broken() == [(:kept, 0), (:kept, 1)]
+}
+
+test "the last sync notices devices that disagree" {
+  var world = world_with_one_answer(2)
+  world.tamper(1, [], Factors { ..factors, right: 3 })
+  _ = world.settle()
+  expect world.broken() == [(:replayed, 1), (:agreed, 1)]
+}
+
+test "a restart that loses an answer is noticed, even if a sync brings it back" {
+  var world = world_with_one_answer(2)
+  world.wait(1h)
+  id = each(0, 1)
+  world.crash(id, each(Crash.all))
+  world.nodes[id].disk = Disk()
+  if each(false, true) { world.restart(id) }
+  views = world.settle()
+  expect views[id]["gato"].answers.size == 1
+  expect world.broken() == [(:kept, id)]
+}
+
+test "a stamp that's behind an answer that was given or received is noticed" {
+  var world = world_with_one_answer(2)
+  world.wait(1h)
+  id = each(0, 1)
+  world.tamper(id, [])
+  world.set_clock(id, -2h)
+  world.answer(id, "perro", :right)
+  expect world.broken() == [(:ordered, id)]
+}
+
+test "a stamp that's behind an answer that a restart recovered is noticed" {
+  var world = World(1, Settings { seed: 1, factors, faults: no_faults })
+  world.plan_crash(0, :kill)
+  world.answer(0, "gato", :right)
+  world.restart(0)
+  world.tamper(0, [])
+  world.set_clock(0, -2h)
+  world.answer(0, "perro", :right)
+  expect world.broken() == [(:ordered, 0)]
+}
+
+test "a wrong due date is noticed when it's shown, or before a crash hides it" {
+  var world = world_with_one_answer(1)
+  world.tamper(0, world.held(0), Factors { ..factors, right: 3 })
+  if each(false, true) { _ = world.inspect() } else { world.crash(0, :kill) }
+  expect world.broken() == [(:replayed, 0)]
+}
+
+test "an answer that's copied under a new stamp is noticed" {
+  var world = world_with_one_answer(2)
+  given = world.held(0)[0]
+  world.tamper(1, [Answer { ..given, stamp: Stamp { ..given.stamp, device: 1 } }])
+  _ = world.settle()
+  expect world.broken() == [(:counted_once, 0), (:counted_once, 1)]
 }

@@ -1,4 +1,5 @@
 // These tests run the real main on a simulated machine.
+import time
 import server/scenarios { CommandResult, run_command, write_file }
 import ./journal { Storage }
 
@@ -184,5 +185,111 @@ test "a made-up run that breaks a rule exits with 1" with scenarios {
     blank_disk_for(starts: 5)
     result = run_command("simulate --devices 1 --crashes 100")
     expect result.exit_code == 1 and result.stdout.contains("BROKEN  no saved answer is lost")
+  })
+}
+
+// ---- A run that left out a fault would still end with "ok", so these look for each one
+
+fn simulated_output(options: Str) -> Text {
+  result = run_command("simulate {options}")
+  expect result.exit_code == 0
+  result.stdout
+}
+
+// Returns the number before a word in the totals, such as the 3 in "3 lost".
+fn total_of(label: Str, output: Str) -> Int {
+  totals = output.cut_text("\nAnswers:").1 else panic("a report has totals")
+  before = totals.cut_text(" {label}").0
+  before.words().last()?.to_int() else panic("no total is called {label}")
+}
+
+test "--loss and --repeats each set their own fault" with scenarios {
+  (loss, repeats) = each((0, 0), (100, 0), (0, 100), (60, 25))
+  with_tool(() => {
+    output = simulated_output("--days 10 --offline 0 --crashes 0 --loss {loss} --repeats {repeats}")
+
+    // Three devices say hello each hour. The last sync has three more hellos, and loses nothing.
+    (sent, lost) = (total_of("sent", output), total_of("lost", output))
+    repeated = total_of("repeated", output)
+    expect sent >= 3 * 24 * 10 + 3
+    match (loss, repeats) {
+      (0, 0) => expect lost == 0 and repeated == 0
+      (100, 0) => expect lost == 3 * 24 * 10 and repeated == 0
+      (0, 100) => expect lost == 0 and repeated == sent
+      else => expect 55 <= 100 * lost / sent <= 65 and 20 <= 100 * repeated / (sent - lost) <= 30
+    }
+  })
+}
+
+test "--delay sets how late a message can be" with scenarios {
+  delay = each(0s, 10m, 72h)
+  with_tool(() => {
+    // With no time before it, the last sync's 45 hellos are all sent at the start.
+    options = "--days 0 --devices 10 --delay {time.format_duration(delay)} --detail messages"
+    arrivals = simulated_output(options).lines().filter(line => line.contains(" gets a hello "))
+    last = arrivals.last() else panic("the last sync loses nothing")
+    arrived_at = time.parse("{last[..10]}T{last[11..19]}Z") else panic("a line begins with a time")
+    expect delay * 9 / 10 <= arrived_at - world.start_time <= delay
+  })
+}
+
+test "--crashes sets how often devices crash" with scenarios {
+  // There are 100 days of a device in the run. A crash is put off if it waits for a save.
+  (percent, fewest, most) = each((0, 0, 0), (20, 10, 30), (100, 50, 120))
+  with_tool(() => {
+    output = simulated_output("--days 25 --devices 4 --crashes {percent} --detail events")
+    crashes = output.count(" crashes\n") + output.count(" loses power\n")
+    expect fewest <= crashes <= most and output.contains("\nCrashes:  {crashes}\n")
+  })
+}
+
+// Returns how far ahead a line of the trace sets a clock, or none if it's about something else.
+fn clock_error_in(line: Str) -> Duration? {
+  (amount, direction) = (try line.cut_text(" has its clock set ").1).cut(' ')
+  error = time.parse_duration(amount) else panic("a clock is set by a length of time")
+  if direction == "behind" { -error } else { error }
+}
+
+test "--skew sets how far clocks are ahead and behind" with scenarios {
+  skew = each(0s, 10m, 72h)
+  with_tool(() => {
+    options = "--days 1 --devices 20 --skew {time.format_duration(skew)} --detail events"
+    errors = simulated_output(options).lines().filter_map(line => clock_error_in(line))
+    expect -skew <= (errors.min() else 0s) <= -skew / 2
+    expect skew / 2 <= (errors.max() else 0s) <= skew
+  })
+}
+
+test "--offline sets how many devices are offline" with scenarios {
+  (percent, fewest, most) = each((0, 0, 0), (25, 5, 15), (100, 40, 40))
+  with_tool(() => {
+    output = simulated_output("--days 1 --devices 40 --offline {percent} --detail events")
+    at_start = output.lines().filter(line => line.starts_with("2027-01-01 00:00:00"))
+    expect fewest <= at_start.count(line => line.ends_with(" goes offline")) <= most
+  })
+}
+
+test "the learner's options set what's answered, and on how many devices" with scenarios {
+  (recall, grade) = each((0, "wrong"), (100, "right"))
+  with_tool(() => {
+    options = "--days 10 --devices 4 --cards 5 --sitting 1 --recall {recall} --detail events"
+    output = simulated_output(options)
+    saves = output.lines().filter(line => line.contains(" saves "))
+    expect saves.size > 1 and saves.all(line => line.contains("\" {grade} ["))
+
+    // A sitting begins on the hour, and a second answer would come five seconds later.
+    expect saves.all(line => line[13..19] == ":00:00")
+    expect output.lines().filter_map(line => line.strip_prefix("word-")?.first_bytes(1))
+      == ["1", "2", "3", "4", "5"]
+    expect output.lines()
+      .any(line => line.words().list() == ["card", "phone", "laptop", "tablet", "device-4"])
+  })
+}
+
+test "--right and --wrong each set their own factor" with scenarios {
+  with_tool(() => {
+    write_file("script", "devices a\nanswer a right gato\nanswer a wrong pez")
+    expect run_command("play script --right 3 --wrong 0.25").stdout
+      .contains("gato  2027-01-04 00:00:00 (1)\npez   2027-01-01 06:00:00 (1)\n")
   })
 }

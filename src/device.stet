@@ -35,6 +35,8 @@ pub data Receipt { merged: List<Merged>, reply: Message? }
 
 // Starts a device from what's in its Storage, which is nothing the first time.
 pub fn Device.start(id: DeviceId, factors: Factors) -> Device {
+  claim if succeeds { result.id == id and result.collection.factors == factors }
+
   (journal, saved) = Journal.open()
   var collection = Collection(factors)
   for index, answer in saved {
@@ -57,11 +59,19 @@ pub fn Device.answer(edit self, review: Review) -> Answer {
     }
   }
 
-  claim every held: Answer {
-    if (old @collection).holds(held) { @collection.holds(held) }
+  // It adds that one answer, under this device's next number, and drops none.
+  claim if succeeds {
+    result.stamp.device == @id and result.number == (old @collection).count_from(@id)
+  }
+
+  claim if succeeds {
+    every held: Answer {
+      @collection.holds(held) == (held == result or (old @collection).holds(held))
+    }
   }
 
   claim if fails { identical(@collection, old @collection) }
+  claim @id == old @id and @collection.factors == old @collection.factors
   claim before Collection.add(_, added) { Journal.append(_, added) returned _ }
 
   answer = Answer {
@@ -79,6 +89,7 @@ pub fn Device.answer(edit self, review: Review) -> Answer {
 pub fn Device.hello(self) -> Message { :hello(@collection.counts()) }
 
 pub fn Device.receive(edit self, message: Message) -> Receipt {
+  claim @id == old @id and @collection.factors == old @collection.factors
   claim every held: Answer {
     if (old @collection).holds(held) { @collection.holds(held) }
   }
@@ -94,6 +105,7 @@ pub fn Device.receive(edit self, message: Message) -> Receipt {
 }
 
 fn Device.merge(edit self, answers: [Answer]) -> List<Merged> {
+  claim @id == old @id and @collection.factors == old @collection.factors
   claim every held: Answer {
     if (old @collection).holds(held) { @collection.holds(held) }
   }

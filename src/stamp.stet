@@ -12,6 +12,8 @@ pub data Stamp {
 }
 
 pub fn Stamp.is_before(self, other: Stamp) -> Bool {
+  claim result == ((@reading, @counter, @device) < (other.reading, other.counter, other.device))
+
   if @reading != other.reading { return @reading < other.reading }
   if @counter != other.counter { return @counter < other.counter }
   @device < other.device

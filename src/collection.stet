@@ -108,25 +108,55 @@ pub proof fn each_answer_counts_once(collection: Collection, card: Text, answer:
   }
 }
 
+spec fn count_in(counts: Counts, device: DeviceId) -> Int { counts.get(device) else 0 }
+
+pub spec fn is_beyond(counts: Counts, answer: Answer) -> Bool {
+  answer.number >= count_in(counts, answer.stamp.device)
+}
+
+// Whether these are just the counts of what's held.
+pub spec fn Collection.has_counts(self, counts: Counts) -> Bool {
+  every device: DeviceId { count_in(counts, device) == @count_from(device) }
+}
+
 pub fn Collection.counts(self) -> Counts {
+  claim @has_counts(result)
+  claim every answer: Answer {
+    if @holds(answer) { not is_beyond(result, answer) }
+  }
+
   var counts = Counts()
   for device, answers in @by_device { counts[device] = answers.size }
   counts
 }
 
-spec fn is_beyond(counts: Counts, answer: Answer) -> Bool {
-  answer.number >= (counts.get(answer.stamp.device) else 0)
+// Each answer is the first that the counts lack from its device, or follows the one before it.
+pub spec fn has_no_gaps(answers: [Answer], counts: Counts) -> Bool {
+  every i, answer in answers {
+    answer.number == count_in(counts, answer.stamp.device)
+      or i > 0
+        and answers[i - 1].stamp.device == answer.stamp.device
+        and answers[i - 1].number + 1 == answer.number
+  }
 }
 
-// Returns the answers that a collection with these counts lacks, in an order that it can add them.
+// Whether these answers are just what a collection with these counts lacks from this one, in an
+// order that it can add them.
+pub spec fn Collection.is_catch_up(self, answers: [Answer], counts: Counts) -> Bool {
+  has_no_gaps(answers, counts)
+    and (every answer in answers { @holds(answer) and is_beyond(counts, answer) })
+    and every answer: Answer {
+      if @holds(answer) and is_beyond(counts, answer) { answers.has(answer) }
+    }
+}
+
 pub fn Collection.missing_from(self, counts: Counts) -> List<Answer> {
-  claim every answer in result { @holds(answer) }
-  claim every answer: Answer {
-    if @holds(answer) and is_beyond(counts, answer) { result.has(answer) }
-  }
+  claim @is_catch_up(result, counts)
 
   var missing = List<Answer>()
   for device, answers in @by_device {
+    invariant has_no_gaps(missing, counts)
+    invariant every answer in missing { @holds(answer) and is_beyond(counts, answer) }
     invariant every answer: Answer {
       if @holds(answer) and is_beyond(counts, answer) and not _rest.has(answer.stamp.device) {
         missing.has(answer)

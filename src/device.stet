@@ -86,7 +86,29 @@ pub fn Device.answer(edit self, review: Review) -> Answer {
 }
 
 // Returns the message that begins a sync.
-pub fn Device.hello(self) -> Message { :hello(@collection.counts()) }
+pub fn Device.hello(self) -> Message {
+  claim result is :hello(counts) and @collection.has_counts(counts)
+
+  :hello(@collection.counts())
+}
+
+// Whether a device that holds this collection replies with all that the other side lacks. It only
+// keeps quiet if there's nothing to send, and after a hello, nothing to ask for either.
+spec fn is_full_reply(reply: Message?, message: Message, held: Collection) -> Bool {
+  match message {
+    :hello(theirs) => {
+      reply is some(:offer(ours, answers))
+          and held.has_counts(ours)
+          and held.is_catch_up(answers, theirs)
+        or reply is none and held.has_counts(theirs)
+    }
+    :offer(theirs, _) => {
+      reply is some(:rest(answers)) and held.is_catch_up(answers, theirs)
+        or reply is none and held.is_catch_up([], theirs)
+    }
+    :rest(_) => reply is none
+  }
+}
 
 pub fn Device.receive(edit self, message: Message) -> Receipt {
   claim @id == old @id and @collection.factors == old @collection.factors
@@ -98,6 +120,7 @@ pub fn Device.receive(edit self, message: Message) -> Receipt {
     if @collection.holds(held) { (old @collection).holds(held) or message.answers().has(held) }
   }
 
+  claim if succeeds { is_full_reply(result.reply, message, @collection) }
   claim before Collection.add(_, added) { Journal.append(_, added) returned _ }
 
   merged = @merge(message.answers())
@@ -127,6 +150,8 @@ fn Device.merge(edit self, answers: [Answer]) -> List<Merged> {
 }
 
 fn Device.reply_to(self, message: Message) -> Message? {
+  claim is_full_reply(result, message, @collection)
+
   match message {
     :hello(theirs) => {
       ours = @collection.counts()

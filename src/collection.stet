@@ -45,6 +45,20 @@ spec fn lists(by_device: Map<DeviceId, List<Answer>>, answer: Answer) -> Bool {
 
 pub spec fn Collection.holds(self, answer: Answer) -> Bool { lists(@by_device, answer) }
 
+pub spec fn Collection.holds_all(self, other: Collection) -> Bool {
+  every answer: Answer {
+    if other.holds(answer) { @holds(answer) }
+  }
+}
+
+// Where both hold an answer with the same device and number, it's the same answer. That could only
+// be false if two devices shared an id, or one forgot an answer and used its number again.
+pub spec fn Collection.agrees_with(self, other: Collection) -> Bool {
+  every ours: Answer {
+    if @holds(ours) and ours.number < other.count_from(ours.stamp.device) { other.holds(ours) }
+  }
+}
+
 pub fn Collection.new(factors: Factors) -> Collection {
   claim result.factors == factors
   claim every answer: Answer { not result.holds(answer) }
@@ -68,6 +82,11 @@ pub fn Collection.add(edit self, answer: Answer) -> Size {
   proved require @is_next(answer)
 
   claim @factors == old @factors
+  claim every device: DeviceId {
+    @count_from(device)
+      == (old self).count_from(device) + if device == answer.stamp.device { 1 } else { 0 }
+  }
+
   claim every other: Answer {
     @holds(other) == (other == answer or (old self).holds(other))
   }
@@ -119,6 +138,11 @@ pub spec fn Collection.has_counts(self, counts: Counts) -> Bool {
   every device: DeviceId { count_in(counts, device) == @count_from(device) }
 }
 
+// Whether it holds at least as many answers from each device as these counts say.
+pub spec fn Collection.has_reached(self, counts: Counts) -> Bool {
+  every device: DeviceId { count_in(counts, device) <= @count_from(device) }
+}
+
 pub fn Collection.counts(self) -> Counts {
   claim @has_counts(result)
   claim every answer: Answer {
@@ -168,4 +192,15 @@ pub fn Collection.missing_from(self, counts: Counts) -> List<Answer> {
   }
 
   missing
+}
+
+// Whether these answers are the sender's reply to counts that this collection has had, now or at
+// any time before.
+pub spec fn Collection.is_owed(
+  self,
+  answers: [Answer],
+  sender: Collection,
+  counts: Counts,
+) -> Bool {
+  sender.is_catch_up(answers, counts) and @has_reached(counts) and @agrees_with(sender)
 }

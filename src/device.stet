@@ -3,6 +3,8 @@
 //
 // An answer is saved before it's held, and only answers that are held are shown or sent. Otherwise
 // a crash could make a device forget an answer that it had sent, and use its number again.
+part proofs/sync
+
 import ./collection { Collection, Counts }
 import ./history { Answer, Review }
 import ./journal { Damaged, Journal }
@@ -120,6 +122,13 @@ pub fn Device.receive(edit self, message: Message) -> Receipt {
     if @collection.holds(held) { (old @collection).holds(held) or message.answers().has(held) }
   }
 
+  // One message is enough to catch up with its sender, however late or often it arrives.
+  claim every sender: Collection, counts: Counts {
+    if succeeds and (old @collection).is_owed(message.answers(), sender, counts) {
+      @collection.holds_all(sender)
+    }
+  }
+
   claim if succeeds { is_full_reply(result.reply, message, @collection) }
   claim before Collection.add(_, added) { Journal.append(_, added) returned _ }
 
@@ -137,8 +146,27 @@ fn Device.merge(edit self, answers: [Answer]) -> List<Merged> {
     if @collection.holds(held) { (old @collection).holds(held) or answers.has(held) }
   }
 
+  claim every sender: Collection, counts: Counts {
+    if succeeds and (old @collection).is_owed(answers, sender, counts) {
+      @collection.holds_all(sender)
+    }
+  }
+
   var merged = List<Merged>()
-  for answer in answers {
+  for at, answer in answers {
+    invariant @collection.holds_all(old @collection)
+    invariant every held: Answer {
+      if @collection.holds(held) { (old @collection).holds(held) or answers.has(held) }
+    }
+
+    invariant every sender: Collection, counts: Counts {
+      if (old @collection).is_owed(answers, sender, counts) {
+        @collection.has_reached(counts)
+          and @collection.agrees_with(sender)
+          and every i in 0..at { @collection.holds(answers[i]) }
+      }
+    }
+
     // Any other is a repeat, or would leave a gap and will be sent again after what it follows.
     if @collection.is_next(answer) {
       @journal.append(answer)

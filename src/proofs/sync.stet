@@ -1,0 +1,67 @@
+// What follows from the claims on each message, for a whole sync. The program calls none of this.
+part of device
+
+// Hands each message of one sync straight to the other device, which `a` begins.
+pub fn one_sync_is_enough(edit a: Device, edit b: Device) {
+  spec do_agree = (old a.collection).agrees_with(old b.collection)
+
+  // Unless a save fails, both end up with just the answers that either had.
+  claim if succeeds and do_agree {
+    every answer: Answer {
+      a.collection.holds(answer)
+          == ((old a.collection).holds(answer) or (old b.collection).holds(answer))
+        and b.collection.holds(answer) == a.collection.holds(answer)
+    }
+  }
+
+  claim if succeeds and do_agree and a.collection.factors == b.collection.factors {
+    every card: Text { a.collection.due(card) == b.collection.due(card) }
+  }
+
+  spec first = a.collection
+  spec second = b.collection
+  hello = a.hello()
+  offer = b.receive(hello).reply
+  prove every answer: Answer { b.collection.holds(answer) == second.holds(answer) }
+  if offer is some(message) {
+    prove if do_agree {
+      hello is :hello(counts) and first.is_owed(message.answers(), b.collection, counts)
+    }
+
+    rest = a.receive(message).reply
+    prove if do_agree { a.collection.holds_all(b.collection) }
+    prove every answer: Answer {
+      if a.collection.holds(answer) { first.holds(answer) or second.holds(answer) }
+    }
+
+    if rest is some(last) {
+      prove if do_agree {
+        message is :offer(counts, _) and b.collection.is_owed(last.answers(), a.collection, counts)
+      }
+
+      _ = b.receive(last)
+    }
+  }
+
+  prove if do_agree {
+    a.collection.holds_all(b.collection) and b.collection.holds_all(a.collection)
+  }
+
+  prove every card: Text {
+    if do_agree and a.collection.factors == b.collection.factors {
+      a.collection.due(card) == b.collection.due(card)
+    }
+  } by {
+    if do_agree and a.collection.factors == b.collection.factors {
+      collection.same_answers_give_same_due_dates(a.collection, b.collection, card)
+    }
+  }
+}
+
+// A device drops no answer, so a reply is still owed to it after whatever happened meanwhile.
+pub proof fn a_reply_can_be_late(asker: Collection, counts: Counts, later: Collection) {
+  require asker.has_counts(counts)
+  require later.holds_all(asker)
+
+  claim later.has_reached(counts)
+}

@@ -59,14 +59,39 @@ pub fn Journal.append(edit self, answer: Answer) {
   @end += line.size
 }
 
-fn checksum(body: [u8]) -> Text { codec.hex(crc.crc32c(0, body).be_bytes()) }
+spec fn checksum_of(body: [u8]) -> [u8] { codec.hex_of(crc.crc32c_of(0, body).be_bytes()) }
+
+// Whether this line, without its newline, is the answer's JSON after the right checksum.
+pub spec fn is_line_of(line: [u8], answer: Answer) -> Bool {
+  line.cut(' ') is (sum, some(body))
+    and sum == checksum_of(body)
+    and is_utf8(body)
+    and json.means(body, answer)
+}
+
+fn checksum(body: [u8]) -> Text {
+  claim result == checksum_of(body)
+
+  codec.hex(crc.crc32c(0, body).be_bytes())
+}
 
 fn encode(answer: Answer) -> Text {
+  claim result.bytes.cut('\n') is (line, some(rest))
+    and rest.is_empty()
+    and is_line_of(line, answer)
+
   body = json.encode(answer)
+  prove json.spells(body, answer)
+  prove not body.bytes.has('\n')
+  proof codec.hex_digits_match_bytes(crc.crc32c_of(0, body).be_bytes())
+  proof cut_join(checksum_of(body), ' ', body)
+  proof cut_join(checksum_of(body) + [' '] + body.bytes, '\n', [])
   "{checksum(body)} {body}\n"
 }
 
 fn decode(line: [u8]) -> Answer? {
+  claim every answer: Answer { (result == answer) == is_line_of(line, answer) }
+
   (sum, some(body)) = line.cut(' ') else return none
   if sum != checksum(body).bytes { return none }
   json.try_decode<Answer>(try body.utf8())

@@ -1,5 +1,7 @@
 // What a device keeps on disk: every answer that it holds, in the order that it got them. Each is
 // a line of JSON after its checksum. The clock and the due dates are worked out again from these.
+part proofs/lines
+
 import codec
 import crc
 import json
@@ -22,17 +24,69 @@ pub data Damaged { line_number: Int }
 pub type Journal {
   // Where the last whole line ends. The next write replaces whatever a crash left after it.
   end: Size,
+  // The file up to there, all of which has been synced, and the answers that it lists.
+  pub readonly saved: ProofOnly<List<u8>>,
+  pub readonly answers: ProofOnly<List<Answer>>,
+}
+  claim @end == @saved.size and lists(@saved, @answers)
+
+// Whether these bytes are a whole line for each answer, in order, and nothing else.
+pub spec fn lists(contents: [u8], answers: [Answer]) -> Bool {
+  lines = contents.parts('\n')
+  (contents.is_empty() or contents.last() == '\n')
+    and lines.size == answers.size + 1
+    and every i, answer in answers { is_line_of(lines[i], answer) }
+}
+
+// Whether the file was found to begin with all that this journal had saved. A disk that keeps what
+// it has synced makes that true after any crash, whatever the crash left after it.
+pub spec fn Journal.has_survived(self) -> Bool {
+  any Storage.read() returned contents { @saved.is_prefix_of(contents) }
 }
 
 // Returns the journal and the answers in it, leaving out a last line that a crash tore.
 pub fn Journal.open() -> (Journal, List<Answer>) {
+  claim never uses Storage.write_from
+  claim Storage.read.calls.size == 1
   claim if succeeds { Storage.sync returned _ }
 
+  // It returns only answers that are in the file, and every one that was saved there before.
+  claim if succeeds { result.0.has_survived() and result.0.answers == result.1 }
+  claim every earlier: Journal {
+    if succeeds and earlier.has_survived() { earlier.answers.is_prefix_of(result.1) }
+  }
+
   contents = Storage.read()
+  spec lines = contents.parts('\n')
   var answers = List<Answer>(), end = 0
   while contents[end..].cut('\n') is (line, some(_)) and decode(line) is some(answer) {
+    invariant 0 <= end <= contents.size
+    invariant lists(contents[..end], answers)
+    invariant answers.size < lines.size and lines[answers.size..] == contents[end..].parts('\n')
+    invariant every i, found in answers {
+      every other: Answer {
+        if is_line_of(lines[i], other) { other == found }
+      }
+    }
+
+    proof one_more_line(contents[..end], answers, line, answer)
+    proof first_line(contents[end..])
+    prove contents[..end + line.size + 1] == contents[..end] + line + ['\n']
+    prove lines[answers.size] == line
     answers.push(answer)
     end += line.size + 1
+  }
+
+  proof first_line(contents[end..])
+  prove every earlier: Journal {
+    if earlier.saved.is_prefix_of(contents) {
+      earlier.answers.size < lines.size
+        and every i, answer in earlier.answers { is_line_of(lines[i], answer) }
+    }
+  } by {
+    if earlier.saved.is_prefix_of(contents) {
+      lines_are_kept(earlier.saved, earlier.answers, contents)
+    }
   }
 
   // Only the last write can be torn. To carry on past earlier damage would lose saved answers.
@@ -43,7 +97,7 @@ pub fn Journal.open() -> (Journal, List<Answer>) {
 
   // If the app was killed between a write and its sync, that line can be read but isn't safe yet.
   Storage.sync()
-  (Journal { end }, answers)
+  (Journal { end, saved: proof_only(contents[..end]), answers: proof_only(answers) }, answers)
 }
 
 // Once this has returned, the answer survives any crash. If it fails, the answer may or may not.
@@ -53,10 +107,22 @@ pub fn Journal.append(edit self, answer: Answer) {
     after Storage.write_from returned _ { Storage.sync returned _ }
   }
 
+  // It writes once, after all that was saved before, and what it writes is this answer's line.
+  claim Storage.write_from.calls.size <= 1
+  claim before Storage.write_from(offset, _) { offset == (old @saved).size }
+  claim if succeeds {
+    @answers == old @answers + [answer]
+      and any Storage.write_from(_, bytes) returned _ { @saved == old @saved + bytes }
+  }
+
+  claim if fails { identical(self, old self) }
+
   line = encode(answer)
+  proof one_more_line(@saved, @answers, line.bytes.cut('\n').0, answer)
   Storage.write_from(@end, line)
   Storage.sync()
   @end += line.size
+  (@saved, @answers) = (proof_only(@saved + line.bytes), proof_only(@answers + [answer]))
 }
 
 spec fn checksum_of(body: [u8]) -> [u8] { codec.hex_of(crc.crc32c_of(0, body).be_bytes()) }

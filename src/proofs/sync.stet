@@ -23,7 +23,11 @@ pub fn one_sync_is_enough(edit a: Device, edit b: Device) {
   hello = a.hello()
   offer = b.receive(hello).reply
   prove every answer: Answer { b.collection.holds(answer) == second.holds(answer) }
+  prove hello is :hello(counts) and first.has_reached(counts)
+  prove every device: DeviceId { b.collection.count_from(device) == second.count_from(device) }
+  prove if do_agree { first.agrees_with(b.collection) }
   if offer is some(message) {
+    prove hello is :hello(counts) and b.collection.is_catch_up(message.answers(), counts)
     prove if do_agree {
       hello is :hello(counts) and first.is_owed(message.answers(), b.collection, counts)
     }

@@ -3,15 +3,25 @@
 //
 // An answer is saved before it's held, and only answers that are held are shown or sent. Otherwise
 // a crash could make a device forget an answer that it had sent, and use its number again.
-part proofs/sync
+part proofs/restart, proofs/sync
 
 import ./collection { Collection, Counts }
 import ./history { Answer, Review }
-import ./journal { Damaged, Journal }
+import ./journal { Damaged, Journal, Storage }
 import ./schedule { Factors }
 import ./stamp { DeviceId, Stamp }
 
 pub type Device { pub readonly id: DeviceId, pub readonly collection: Collection, journal: Journal }
+  // It holds just the answers that are saved in its journal.
+  claim every answer: Answer { @collection.holds(answer) == @journal.answers.has(answer) }
+
+  // They're saved once each, in an order that a restart can add them in.
+  claim every later, answer in @journal.answers {
+    every i in 0..later {
+      @journal.answers[i].stamp.device != answer.stamp.device
+        or @journal.answers[i].number < answer.number
+    }
+  }
 
 // A sync is up to three messages, in this order. Each says all that's needed to act on it, so
 // devices remember nothing about each other, and a sync that breaks off is made up for by the next.
@@ -39,9 +49,39 @@ pub data Receipt { merged: List<Merged>, reply: Message? }
 pub fn Device.start(id: DeviceId, factors: Factors) -> Device {
   claim if succeeds { result.id == id and result.collection.factors == factors }
 
+  // Its journal is the one on the disk, and it holds every answer that it held before a crash.
+  claim if succeeds { result.journal.has_survived() }
+  claim every earlier: Device {
+    if succeeds and earlier.journal.has_survived() {
+      result.collection.holds_all(earlier.collection)
+    }
+  }
+
+  // If the disk works, a write that was lost or cut short doesn't stop it from starting.
+  claim every earlier: Device {
+    if earlier.journal.is_all_there_is() and Storage.sync never failed {
+      succeeds and earlier.collection.holds_all(result.collection)
+    }
+  }
+
   (journal, saved) = Journal.open()
   var collection = Collection(factors)
   for index, answer in saved {
+    invariant collection.factors == factors
+    invariant every held: Answer { collection.holds(held) == saved[..index].has(held) }
+
+    invariant every later, one in saved[..index] {
+      every i in 0..later {
+        saved[i].stamp.device != one.stamp.device or saved[i].number < one.number
+      }
+    }
+
+    prove every earlier: Device {
+      if earlier.journal.answers == saved { collection.is_next(answer) }
+    } by {
+      if earlier.journal.answers == saved { replays_in_order(earlier, collection, index) }
+    }
+
     if not collection.is_next(answer) { fail Damaged { line_number: index + 1 } }
     _ = collection.add(answer)
   }
@@ -72,8 +112,11 @@ pub fn Device.answer(edit self, review: Review) -> Answer {
     }
   }
 
-  claim if fails { identical(@collection, old @collection) }
+  claim if fails { identical(self, old self) }
   claim @id == old @id and @collection.factors == old @collection.factors
+  claim (old @journal.saved).is_prefix_of(@journal.saved)
+  claim before Storage.write_from(offset, _) { offset >= (old @journal.saved).size }
+  claim fails == (Storage.write_from failed _ or Storage.sync failed _)
   claim before Collection.add(_, added) { Journal.append(_, added) returned _ }
 
   answer = Answer {
@@ -130,6 +173,9 @@ pub fn Device.receive(edit self, message: Message) -> Receipt {
   }
 
   claim if succeeds { is_full_reply(result.reply, message, @collection) }
+  claim (old @journal.saved).is_prefix_of(@journal.saved)
+  claim before Storage.write_from(offset, _) { offset >= (old @journal.saved).size }
+  claim fails == (Storage.write_from failed _ or Storage.sync failed _)
   claim before Collection.add(_, added) { Journal.append(_, added) returned _ }
 
   merged = @merge(message.answers())
@@ -137,6 +183,9 @@ pub fn Device.receive(edit self, message: Message) -> Receipt {
 }
 
 fn Device.merge(edit self, answers: [Answer]) -> List<Merged> {
+  claim (old @journal.saved).is_prefix_of(@journal.saved)
+  claim fails == (Storage.write_from failed _ or Storage.sync failed _)
+  claim if answers.is_empty() { identical(self, old self) }
   claim @id == old @id and @collection.factors == old @collection.factors
   claim every held: Answer {
     if (old @collection).holds(held) { @collection.holds(held) }
@@ -154,6 +203,7 @@ fn Device.merge(edit self, answers: [Answer]) -> List<Merged> {
 
   var merged = List<Merged>()
   for at, answer in answers {
+    invariant not (Storage.write_from failed _ or Storage.sync failed _)
     invariant @collection.holds_all(old @collection)
     invariant every held: Answer {
       if @collection.holds(held) { (old @collection).holds(held) or answers.has(held) }
@@ -161,9 +211,17 @@ fn Device.merge(edit self, answers: [Answer]) -> List<Merged> {
 
     invariant every sender: Collection, counts: Counts {
       if (old @collection).is_owed(answers, sender, counts) {
-        @collection.has_reached(counts)
-          and @collection.agrees_with(sender)
-          and every i in 0..at { @collection.holds(answers[i]) }
+        every i in 0..at { @collection.holds(answers[i]) }
+      }
+    }
+
+    prove every sender: Collection, counts: Counts {
+      if (old @collection).is_owed(answers, sender, counts) {
+        @collection.holds(answer) or @collection.is_next(answer)
+      }
+    } by {
+      if (old @collection).is_owed(answers, sender, counts) {
+        none_is_refused(old @collection, @collection, answers, at, sender, counts)
       }
     }
 

@@ -44,6 +44,13 @@ pub spec fn Journal.has_survived(self) -> Bool {
   any Storage.read() returned contents { @saved.is_prefix_of(contents) }
 }
 
+// Whether the file was found to be what this journal had saved, and at most part of one more line.
+pub spec fn Journal.is_all_there_is(self) -> Bool {
+  any Storage.read() returned contents {
+    @saved.is_prefix_of(contents) and not contents[@saved.size..].has('\n')
+  }
+}
+
 // Returns the journal and the answers in it, leaving out a last line that a crash tore.
 pub fn Journal.open() -> (Journal, List<Answer>) {
   claim never uses Storage.write_from
@@ -54,6 +61,13 @@ pub fn Journal.open() -> (Journal, List<Answer>) {
   claim if succeeds { result.0.has_survived() and result.0.answers == result.1 }
   claim every earlier: Journal {
     if succeeds and earlier.has_survived() { earlier.answers.is_prefix_of(result.1) }
+  }
+
+  // A write that was lost or cut short is left out, and isn't taken for damage.
+  claim every earlier: Journal {
+    if earlier.is_all_there_is() and Storage.sync never failed {
+      succeeds and result.1 == earlier.answers
+    }
   }
 
   contents = Storage.read()
@@ -82,6 +96,16 @@ pub fn Journal.open() -> (Journal, List<Answer>) {
     if earlier.saved.is_prefix_of(contents) {
       earlier.answers.size < lines.size
         and every i, answer in earlier.answers { is_line_of(lines[i], answer) }
+    }
+  } by {
+    if earlier.saved.is_prefix_of(contents) {
+      lines_are_kept(earlier.saved, earlier.answers, contents)
+    }
+  }
+
+  prove every earlier: Journal {
+    if earlier.saved.is_prefix_of(contents) and not contents[earlier.saved.size..].has('\n') {
+      lines.size == earlier.answers.size + 1
     }
   } by {
     if earlier.saved.is_prefix_of(contents) {

@@ -41,6 +41,7 @@ proof fn lines_are_kept(saved: [u8], answers: [Answer], contents: [u8]) {
 
   claim answers.size < contents.parts('\n').size
   claim every i, answer in answers { is_line_of(contents.parts('\n')[i], answer) }
+  claim if not contents[saved.size..].has('\n') { contents.parts('\n').size == answers.size + 1 }
 
   lines_join(saved, contents[saved.size..])
   prove contents == saved + contents[saved.size..]

@@ -69,3 +69,46 @@ pub proof fn a_reply_can_be_late(asker: Collection, counts: Counts, later: Colle
 
   claim later.has_reached(counts)
 }
+
+// Partway through the answers that it's owed, a device either has the next one or can add it.
+proof fn none_is_refused(
+  start: Collection,
+  now: Collection,
+  answers: [Answer],
+  at: Int,
+  sender: Collection,
+  counts: Counts,
+) {
+  require 0 <= at < answers.size, start.is_owed(answers, sender, counts)
+  require now.holds_all(start)
+  require every held: Answer {
+    if now.holds(held) { start.holds(held) or answers.has(held) }
+  }
+
+  require every i in 0..at { now.holds(answers[i]) }
+
+  claim now.holds(answers[at]) or now.is_next(answers[at])
+
+  answer = answers[at]
+  device = answer.stamp.device
+  a_count_never_falls(start, now, device)
+  prove sender.holds(answer)
+  prove answer.number <= now.count_from(device)
+  prove now.agrees_with(sender)
+  if answer.number < now.count_from(device) {
+    same = now.by_device[device][answer.number]
+    prove now.holds(same) and sender.holds(same)
+  } else if answer.number > 0 {
+    previous = now.by_device[device][answer.number - 1]
+    prove now.holds(previous) and sender.holds(previous)
+  }
+}
+
+proof fn a_count_never_falls(earlier: Collection, later: Collection, device: DeviceId) {
+  require later.holds_all(earlier)
+
+  claim earlier.count_from(device) <= later.count_from(device)
+
+  count = earlier.count_from(device)
+  if count > 0 { prove earlier.holds(earlier.by_device[device][count - 1]) }
+}

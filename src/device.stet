@@ -45,6 +45,8 @@ pub data Merged {
 
 pub data Receipt { merged: List<Merged>, reply: Message? }
 
+spec fn has_disk_failed() -> Bool { Storage.write_from failed _ or Storage.sync failed _ }
+
 // Starts a device from what's in its Storage, which is nothing the first time.
 pub fn Device.start(id: DeviceId, factors: Factors) -> Device {
   claim if succeeds { result.id == id and result.collection.factors == factors }
@@ -59,7 +61,7 @@ pub fn Device.start(id: DeviceId, factors: Factors) -> Device {
 
   // If the disk works, a write that was lost or cut short doesn't stop it from starting.
   claim every earlier: Device {
-    if earlier.journal.is_all_there_is() and Storage.sync never failed {
+    if earlier.journal.is_all_there_is() and not has_disk_failed() {
       succeeds and earlier.collection.holds_all(result.collection)
     }
   }
@@ -116,7 +118,7 @@ pub fn Device.answer(edit self, review: Review) -> Answer {
   claim @id == old @id and @collection.factors == old @collection.factors
   claim (old @journal.saved).is_prefix_of(@journal.saved)
   claim before Storage.write_from(offset, _) { offset >= (old @journal.saved).size }
-  claim fails == (Storage.write_from failed _ or Storage.sync failed _)
+  claim fails == has_disk_failed()
   claim before Collection.add(_, added) { Journal.append(_, added) returned _ }
 
   answer = Answer {
@@ -125,9 +127,27 @@ pub fn Device.answer(edit self, review: Review) -> Answer {
     number: @collection.count_from(@id),
   }
 
-  @journal.append(answer)
-  _ = @collection.add(answer)
+  _ = @take_in(answer)
   answer
+}
+
+// Saves an answer and then holds it. Returns how many of the card's answers come after it.
+fn Device.take_in(edit self, answer: Answer) -> Size {
+  proved require @collection.is_next(answer)
+
+  claim if succeeds {
+    every held: Answer {
+      @collection.holds(held) == (held == answer or (old @collection).holds(held))
+    }
+  }
+
+  claim if fails { identical(self, old self) }
+  claim fails == has_disk_failed()
+  claim @id == old @id and @collection.factors == old @collection.factors
+  claim (old @journal.saved).is_prefix_of(@journal.saved)
+
+  @journal.append(answer)
+  @collection.add(answer)
 }
 
 // Returns the message that begins a sync.
@@ -172,10 +192,18 @@ pub fn Device.receive(edit self, message: Message) -> Receipt {
     }
   }
 
+  // The receipt lists just the answers that are new, which is how the audit learns of them.
+  claim if succeeds {
+    every held: Answer {
+      result.merged.any(one => one.answer == held)
+        == (@collection.holds(held) and not (old @collection).holds(held))
+    }
+  }
+
   claim if succeeds { is_full_reply(result.reply, message, @collection) }
   claim (old @journal.saved).is_prefix_of(@journal.saved)
   claim before Storage.write_from(offset, _) { offset >= (old @journal.saved).size }
-  claim fails == (Storage.write_from failed _ or Storage.sync failed _)
+  claim fails == has_disk_failed()
   claim before Collection.add(_, added) { Journal.append(_, added) returned _ }
 
   merged = @merge(message.answers())
@@ -184,7 +212,7 @@ pub fn Device.receive(edit self, message: Message) -> Receipt {
 
 fn Device.merge(edit self, answers: [Answer]) -> List<Merged> {
   claim (old @journal.saved).is_prefix_of(@journal.saved)
-  claim fails == (Storage.write_from failed _ or Storage.sync failed _)
+  claim fails == has_disk_failed()
   claim if answers.is_empty() { identical(self, old self) }
   claim @id == old @id and @collection.factors == old @collection.factors
   claim every held: Answer {
@@ -201,9 +229,21 @@ fn Device.merge(edit self, answers: [Answer]) -> List<Merged> {
     }
   }
 
+  claim if succeeds {
+    every held: Answer {
+      result.any(one => one.answer == held)
+        == (@collection.holds(held) and not (old @collection).holds(held))
+    }
+  }
+
   var merged = List<Merged>()
   for at, answer in answers {
-    invariant not (Storage.write_from failed _ or Storage.sync failed _)
+    invariant every held: Answer {
+      merged.any(one => one.answer == held)
+        == (@collection.holds(held) and not (old @collection).holds(held))
+    }
+
+    invariant not has_disk_failed()
     invariant @collection.holds_all(old @collection)
     invariant every held: Answer {
       if @collection.holds(held) { (old @collection).holds(held) or answers.has(held) }
@@ -227,8 +267,7 @@ fn Device.merge(edit self, answers: [Answer]) -> List<Merged> {
 
     // Any other is a repeat, or would leave a gap and will be sent again after what it follows.
     if @collection.is_next(answer) {
-      @journal.append(answer)
-      merged.push(Merged { answer, later_answers: @collection.add(answer) })
+      merged.push(Merged { answer, later_answers: @take_in(answer) })
     }
   }
 

@@ -1,12 +1,16 @@
 // The command, which sets up a simulated run and prints its report.
 import cli
 import io
+import ./journal { Journal, Storage }
 import ./report { Detail, Reporter }
 import ./schedule { Factors, RightFactor, WrongFactor }
 import ./script { Script }
 import ./sim/learner { Plan }
 import ./sim/network { Faults, Percent, Span }
 import ./sim/world { Observer, Settings, World }
+
+// The journal's claims would say little if other code could write its file.
+claim never uses Storage.write_from except [Journal.append]
 
 // Merges flashcard reviews among simulated devices, and checks that they agree on due dates.
 data Options {

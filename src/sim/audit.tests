@@ -82,3 +82,38 @@ test "a stamp that's behind what its device had seen is caught" {
   audit.note_saved(0, first.review, first)
   expect audit.broken() == [:ordered]
 }
+
+test "a stamp that only ties with the latest seen, or beats an older one, is caught" {
+  var audit = audit_of([])
+  audit.note_seen(0, answer_on(2, 0, :right))
+  audit.note_seen(0, first)
+  answer = answer_on(each(1, 2), 0, :wrong)
+  audit.note_saved(0, answer.review, answer)
+  expect audit.broken() == [:ordered]
+}
+
+test "an answer that counts for another card is caught" {
+  view: View = Map.of_pairs([("perro", CardView { answers: [first], due: day(2) })])
+  expect broken_at_end([first], [view]) == [:replayed]
+}
+
+test "of two answers that look alike, losing one or counting one twice is caught" {
+  twin = Answer { ..first, stamp: Stamp { ..first.stamp, counter: 1 }, number: 1 }
+  expect broken_at_end([first, twin], [showing([first, twin], 4)]) == []
+  expect broken_at_end([first, twin], [showing([first], 2)]) == [:kept]
+  expect broken_at_end([first, twin], [showing([first, first], 4)]) == [:counted_once]
+}
+
+test "an interrupted answer that survives on only one device is caught" {
+  var audit = audit_of([]), views = [View(), showing([first], 2)]
+  if each(false, true) { views.reverse() }
+  audit.note_attempt(first.review)
+  audit.check_settled(views)
+  expect audit.broken() == [:agreed]
+}
+
+test "a restart that changes a due date is caught" {
+  var audit = audit_of([first])
+  audit.check_restart(0, showing([first], 2), showing([first], 3))
+  expect audit.broken() == [:replayed]
+}

@@ -8,6 +8,7 @@ pub type Disk {
   synced: Size = 0,
   is_next_sync_failing: Bool = false,
 }
+  claim @synced <= @contents.size
 
 pub fn Disk.new() -> Disk { Disk {} }
 
@@ -34,6 +35,9 @@ pub fn Disk.set_next_sync_failing(edit self, is_failing: Bool) {
 type Tear = kept | lost | cut_short | garbled
 
 pub fn Disk.cut_power(edit self, edit rng: Rng) {
+  // This is what the journal's claims assume of a disk.
+  claim (old @contents)[..old @synced].is_prefix_of(@contents)
+
   if @synced == @contents.size { return }
 
   somewhere = rng.between(@synced, @contents.size - 1)

@@ -44,6 +44,11 @@ test "a made-up run reaches each kind of trouble" {
   expect events.any(event => event is :sent(_, :offer(_, _), :repeated))
   expect events.any(event => event is :missed(_, _))
   expect events.any(event => event is :interrupted(_))
+
+  // More than one for each of the four devices means that these go on after the first hour.
+  expect events.count(event => event is :went_offline) > 4
+  expect events.count(event => event is :clock_set(_)) > 4
+
   expect events.any(event => event is :crashed(:kill))
   expect events.any(event => event is :crashed(:power_cut))
   expect events.any(event => event is :answered(answer) and answer.stamp.counter > 0)

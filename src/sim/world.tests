@@ -53,6 +53,33 @@ test "a device that's down can't be killed again" {
   expect Observer.all == [:crashed(:kill)]
 }
 
+test "a planned crash also comes in the middle of a merge or a restart" {
+  var world = World(2, Settings { seed: 1, factors, faults: no_faults })
+  crash = each(Crash.all)
+  world.answer(0, "gato", :right)
+  world.plan_crash(1, crash)
+  world.wait(1h)
+  expect world.device(1) is none
+
+  world.plan_crash(1, :power_cut)
+  world.restart(1)
+  expect world.device(1) is none
+  expect Observer.all.filter(event => event is :crashed(_) | :restarted)
+    == [:crashed(crash), :crashed(:power_cut)]
+
+  views = world.settle()
+  expect views[1]["gato"].answers.size == 1 and world.audit.violations.is_empty()
+}
+
+test "any two devices sync while the others are away" {
+  var world = World(4, Settings { seed: 1, factors, faults: no_faults })
+  other = each(1, 2, 3)
+  for id in 1..4 { world.set_online(id, id == other) }
+  world.answer(0, "gato", :right)
+  world.wait(24h)
+  expect world.due(other) == start_time + 48h
+}
+
 type Id = Int where 0 <= it <= 2
 type Card = gato | perro
 type Hours = Int where -30 <= it <= 30

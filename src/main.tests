@@ -286,6 +286,52 @@ test "the learner's options set what's answered, and on how many devices" with s
   })
 }
 
+test "--sitting and --days set how much is answered, and for how long" with scenarios {
+  with_tool(() => {
+    output =
+      simulated_output("--days 40 --devices 1 --cards 900 --sitting 3 --crashes 0 --detail events")
+    saves = output.lines().filter(line => line.contains(" saves "))
+    expect saves.chunks_by(line => line[..13]).all(sitting => sitting.size == 3)
+    expect saves.last()?.first_bytes(10) is some(day) and "2027-02-08" <= day <= "2027-02-09"
+  })
+}
+
+test "--seed changes both the learner's days and the network's faults" with scenarios {
+  with_tool(() => {
+    // A lone device that never crashes leaves nothing to chance but the learner.
+    alone = "--days 3 --devices 1 --crashes 0 --detail events"
+    expect simulated_output("{alone} --seed 1") != simulated_output("{alone} --seed 2")
+
+    write_file("script", "devices a b\nwait 1d")
+    expect run_command("play script --detail messages --seed 1").stdout
+      != run_command("play script --detail messages --seed 2").stdout
+  })
+}
+
+test "a script's reconnection and power cut happen, and are in the totals" with scenarios {
+  text = """
+    devices a b
+    offline b
+    answer a right gato
+    wait 1h
+    online b
+    wait 1h
+    cut-power b while saving
+    answer b right pez
+    """
+
+  with_tool(() => {
+    write_file("script", text)
+    output = run_command("play script --loss 0 --repeats 100 --delay 0s --detail events").stdout
+    expect output.contains(`2027-01-01 02:00:00  b merges "gato" right`)
+    expect output.contains("2027-01-01 02:00:00  b loses power\n")
+    expect total_of("interrupted", output) == 1
+
+    // Every message is doubled, so the answer comes in 4 offers and 8 replies, and counts once.
+    expect total_of("made", output) == 1 and total_of("repeats ignored", output) == 11
+  })
+}
+
 test "--right and --wrong each set their own factor" with scenarios {
   with_tool(() => {
     write_file("script", "devices a\nanswer a right gato\nanswer a wrong pez")

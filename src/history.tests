@@ -13,6 +13,9 @@ fn answer_on(day_number: Int, device: Size, grade: Grade) -> Answer {
 }
 
 fn history_of(answers: [Answer]) -> History {
+  // A history is never given two answers with one stamp, since its collection turns repeats away.
+  require Set.of(answers.map(answer => answer.stamp)).size == answers.size
+
   var history = History(factors)
   for answer in answers { _ = history.insert(answer) }
   history

@@ -78,6 +78,7 @@ pub fn Device.start(id: DeviceId, factors: Factors) -> Device {
       }
     }
 
+    // A journal that a device wrote has no gap or repeat.
     prove every earlier: Device {
       if earlier.journal.answers == saved { collection.is_next(answer) }
     } by {
@@ -200,6 +201,7 @@ pub fn Device.receive(edit self, message: Message) -> Receipt {
     }
   }
 
+  claim if message.answers().is_empty() { identical(self, old self) }
   claim if succeeds { is_full_reply(result.reply, message, @collection) }
   claim (old @journal.saved).is_prefix_of(@journal.saved)
   claim before Storage.write_from(offset, _) { offset >= (old @journal.saved).size }
@@ -238,17 +240,7 @@ fn Device.merge(edit self, answers: [Answer]) -> List<Merged> {
 
   var merged = List<Merged>()
   for at, answer in answers {
-    invariant every held: Answer {
-      merged.any(one => one.answer == held)
-        == (@collection.holds(held) and not (old @collection).holds(held))
-    }
-
-    invariant not has_disk_failed()
-    invariant @collection.holds_all(old @collection)
-    invariant every held: Answer {
-      if @collection.holds(held) { (old @collection).holds(held) or answers.has(held) }
-    }
-
+    // If these answers are owed, all so far are held, so this one can't leave a gap.
     invariant every sender: Collection, counts: Counts {
       if (old @collection).is_owed(answers, sender, counts) {
         every i in 0..at { @collection.holds(answers[i]) }

@@ -74,8 +74,8 @@ pub fn Journal.open() -> (Journal, List<Answer>) {
   spec lines = contents.parts('\n')
   var answers = List<Answer>(), end = 0
   while contents[end..].cut('\n') is (line, some(_)) and decode(line) is some(answer) {
-    invariant 0 <= end <= contents.size
-    invariant lists(contents[..end], answers)
+    // Each line before `end` has given its answer, and couldn't be read as any other.
+    invariant end <= contents.size and lists(contents[..end], answers)
     invariant answers.size < lines.size and lines[answers.size..] == contents[end..].parts('\n')
     invariant every i, found in answers {
       every other: Answer {
@@ -85,12 +85,11 @@ pub fn Journal.open() -> (Journal, List<Answer>) {
 
     proof one_more_line(contents[..end], answers, line, answer)
     proof first_line(contents[end..])
-    prove contents[..end + line.size + 1] == contents[..end] + line + ['\n']
-    prove lines[answers.size] == line
     answers.push(answer)
     end += line.size + 1
   }
 
+  // Every line that was saved decodes, so the loop can't have stopped among them.
   proof first_line(contents[end..])
   prove every earlier: Journal {
     if earlier.saved.is_prefix_of(contents) {
@@ -106,10 +105,6 @@ pub fn Journal.open() -> (Journal, List<Answer>) {
   prove every earlier: Journal {
     if earlier.saved.is_prefix_of(contents) and not contents[earlier.saved.size..].has('\n') {
       lines.size == earlier.answers.size + 1
-    }
-  } by {
-    if earlier.saved.is_prefix_of(contents) {
-      lines_are_kept(earlier.saved, earlier.answers, contents)
     }
   }
 
@@ -171,11 +166,11 @@ fn encode(answer: Answer) -> Text {
     and is_line_of(line, answer)
 
   body = json.encode(answer)
-  prove json.spells(body, answer)
+
+  // Neither hex nor compact JSON has a newline, and hex has no space to cut at.
   prove not body.bytes.has('\n')
   proof codec.hex_digits_match_bytes(crc.crc32c_of(0, body).be_bytes())
   proof cut_join(checksum_of(body), ' ', body)
-  proof cut_join(checksum_of(body) + [' '] + body.bytes, '\n', [])
   "{checksum(body)} {body}\n"
 }
 

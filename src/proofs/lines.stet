@@ -15,14 +15,6 @@ proof fn lines_join(whole: [u8], tail: [u8]) {
 
   spec lines = whole.parts('\n')
   claim (whole + tail).parts('\n') == lines[..lines.size - 1] + tail.parts('\n')
-
-  if not whole.is_empty() {
-    start = whole[..whole.size - 1]
-    prove whole == start + ['\n'] + []
-    prove whole + tail == start + ['\n'] + tail
-    parts_join(start, '\n', [])
-    parts_join(start, '\n', tail)
-  }
 }
 
 proof fn one_more_line(contents: [u8], answers: [Answer], line: [u8], answer: Answer) {
@@ -31,9 +23,6 @@ proof fn one_more_line(contents: [u8], answers: [Answer], line: [u8], answer: An
   claim lists(contents + line + ['\n'], answers + [answer])
 
   lines_join(contents, line + ['\n'])
-  parts_join(line, '\n', [])
-  prove (line + ['\n']).parts('\n') == [line, []]
-  prove contents + line + ['\n'] == contents + (line + ['\n'])
 }
 
 proof fn lines_are_kept(saved: [u8], answers: [Answer], contents: [u8]) {
@@ -44,5 +33,4 @@ proof fn lines_are_kept(saved: [u8], answers: [Answer], contents: [u8]) {
   claim if not contents[saved.size..].has('\n') { contents.parts('\n').size == answers.size + 1 }
 
   lines_join(saved, contents[saved.size..])
-  prove contents == saved + contents[saved.size..]
 }

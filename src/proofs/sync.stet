@@ -22,16 +22,10 @@ pub fn one_sync_is_enough(edit a: Device, edit b: Device) {
   spec second = b.collection
   hello = a.hello()
   offer = b.receive(hello).reply
-  prove every answer: Answer { b.collection.holds(answer) == second.holds(answer) }
   prove hello is :hello(counts) and first.has_reached(counts)
-  prove every device: DeviceId { b.collection.count_from(device) == second.count_from(device) }
-  prove if do_agree { first.agrees_with(b.collection) }
   if offer is some(message) {
-    prove hello is :hello(counts) and b.collection.is_catch_up(message.answers(), counts)
-    prove if do_agree {
-      hello is :hello(counts) and first.is_owed(message.answers(), b.collection, counts)
-    }
-
+    // The offer has all that `a` lacks.
+    prove hello is :hello(counts) and second.is_catch_up(message.answers(), counts)
     rest = a.receive(message).reply
     prove if do_agree { a.collection.holds_all(b.collection) }
     prove every answer: Answer {
@@ -39,6 +33,7 @@ pub fn one_sync_is_enough(edit a: Device, edit b: Device) {
     }
 
     if rest is some(last) {
+      // And the rest has all that `b` lacks.
       prove if do_agree {
         message is :offer(counts, _) and b.collection.is_owed(last.answers(), a.collection, counts)
       }
@@ -89,19 +84,12 @@ proof fn none_is_refused(
 
   claim now.holds(answers[at]) or now.is_next(answers[at])
 
+  // The counts or the answer before it rule out a gap, and agreement rules out a clash.
   answer = answers[at]
   device = answer.stamp.device
   a_count_never_falls(start, now, device)
   prove sender.holds(answer)
   prove answer.number <= now.count_from(device)
-  prove now.agrees_with(sender)
-  if answer.number < now.count_from(device) {
-    same = now.by_device[device][answer.number]
-    prove now.holds(same) and sender.holds(same)
-  } else if answer.number > 0 {
-    previous = now.by_device[device][answer.number - 1]
-    prove now.holds(previous) and sender.holds(previous)
-  }
 }
 
 proof fn a_count_never_falls(earlier: Collection, later: Collection, device: DeviceId) {

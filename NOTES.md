@@ -34,5 +34,7 @@
   A damaged last line is taken for a torn write, and is dropped.
 - Cards are told apart by their exact spelling. In a script, a run of spaces counts as one.
 - In a script, an answer on a device that's down is not given, and `--detail events` says so.
+- `--crashes` is spread over a day's hours, so a device can crash twice in a day, and at 100 some days
+  still have no crash.
 - A run starts on 2027-01-01, and times are in UTC. Its length, a delay and a clock's error can each
   be up to 36,500 days, so that every date fits in the calendar.

@@ -61,17 +61,39 @@ A script for `play` has one step on each line, and `#` begins a comment line. On
 - A new answer is stamped after every answer that its device holds.
 - A right answer multiplies the wait by its factor and strictly lengthens it, and a wrong one
   strictly shortens it by its own, until the wait reaches its longest or shortest.
-- A running device never drops an answer, and a message adds only answers that were in it. A new or
-  received answer is only taken in after the journal's append, which writes and syncs, has succeeded.
+- Giving an answer adds that answer and no other. A message adds only answers that were in it. A
+  running device never drops one, and only reports that it couldn't save if its disk failed.
+- A device holds just the answers in its journal. It takes one in only after it has written that
+  answer's line and synced it, and it never writes over a line that it has saved.
+- A device that restarts holds every answer that it held before, whatever a crash left after the
+  saved lines. If the unfinished write was lost or cut short and the disk works, it isn't refused
+  as damaged, and holds nothing more.
+- A reply has just the answers that the other device lacked when it asked, and that device takes in
+  all of them, however late or often the reply arrives. So after one sync in which no message is
+  lost and no save fails, both devices hold every answer that either had.
+
+## Where the proofs stop
+
+- The restart proof assumes that the disk still has what it synced. That's proved of the simulated
+  disk's power cut, and only tested of its writes and syncs. Restoring a device from an old backup
+  isn't covered.
+- The sync proofs assume that the two devices don't hold different answers under the same device and
+  number. A new answer is proved to take its device's next number, and a restart to forget none. But
+  the step from there to a whole run is only tested, and needs devices to have different ids and
+  messages not to be forged or altered.
+- Apart from the working out of one wait, nothing is proved never to panic or run out of memory.
 
 ## What's only tested
 
-- That a restart gets back every saved answer, and with them the clock, even after a torn write.
-- That every answer reaches every device once they can talk.
-- The simulator, scripts, options and report.
+- That a device still starts after a power cut that garbled its last line, and leaves that line out.
+  That rests on the checksum.
+- That a device refuses a journal that's damaged before its last line, or has a gap or a repeat.
+- That syncs go on being tried, so that every answer reaches every device once they can talk.
+- The simulator, scripts, options and report. Each option is tested to cause the fault that it names.
 
-Each run also checks the rules as it goes, against its own record of what the learner did and its
-own plain working of the due dates (src/sim/audit.stet).
+## What's checked as it runs
 
-The rules assume that devices have different ids, that messages aren't forged or altered, and that a
-disk keeps what it has synced. So restoring a device from an old backup isn't covered.
+Each run checks the rules against its own record of what the learner did and its own plain working
+of the due dates (src/sim/audit.stet). That audit is only tested. The tests tamper with devices and
+disks to break each of its rules, and see that it notices. They also see that a lost answer reaches
+the verdict and the exit code.

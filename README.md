@@ -69,8 +69,8 @@ A script for `play` has one step on each line, and `#` begins a comment line. On
   saved lines. If the unfinished write was lost or cut short and the disk works, it isn't refused
   as damaged, and holds nothing more.
 - A reply has just the answers that the other device lacked when it asked, and that device takes in
-  all of them, however late or often the reply arrives. So after one sync in which no message is
-  lost and no save fails, both devices hold every answer that either had.
+  all of them if its disk works, however late or often the reply arrives. So after one sync in which
+  no message is lost and no save fails, both devices hold every answer that either had.
 
 ## Where the proofs stop
 
@@ -87,7 +87,7 @@ A script for `play` has one step on each line, and `#` begins a comment line. On
 
 - That a device still starts after a power cut that garbled its last line, and leaves that line out.
   That rests on the checksum.
-- That a device refuses a journal that's damaged before its last line, or has a gap or a repeat.
+- That a device refuses a journal that has a damaged line before a good one, a gap or a repeat.
 - That syncs go on being tried, so that every answer reaches every device once they can talk.
 - The simulator, scripts, options and report. Each option is tested to cause the fault that it names.
 

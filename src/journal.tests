@@ -49,6 +49,23 @@ test "damage before the last line is reported, and not skipped" with Storage = D
   expect Journal.open() fails Damaged { line_number: 2 }
 }
 
+test "damage to several lines isn't taken for one torn write" with Storage = Disk() {
+  lines = encode(first) + encode(second) + encode(third)
+  Storage.write_from(0, each(lines.replace("\n", "\r\n"), lines.replace("right", "wrong")))
+  expect Journal.open() fails Damaged { line_number: 1 }
+}
+
+test "a damaged newline doesn't hide the good line after it" with Storage = Disk() {
+  Storage.write_from(0, encode(first) + encode(second).replace("\n", "?") + encode(third))
+  expect Journal.open() fails Damaged { line_number: 2 }
+}
+
+test "a last line that's intact but can't be read isn't taken for torn" with Storage = Disk() {
+  body = json.encode(second).replace("right", "easy")
+  Storage.write_from(0, "{encode(first)}{checksum(body)} {body}\n")
+  expect Journal.open() fails Damaged { line_number: 2 }
+}
+
 test "a save that failed is replaced by the next one" with Storage = Disk() {
   var journal = Journal.open().0
   Storage.set_next_sync_failing(true)

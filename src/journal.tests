@@ -66,6 +66,46 @@ test "a last line that's intact but can't be read isn't taken for torn" with Sto
   expect Journal.open() fails Damaged { line_number: 2 }
 }
 
+// A run of bytes that's overwritten with one value.
+data Blot { at: u16, size: u8, byte: u8 }
+
+fn Blot.spoil(self, edit bytes: [u8]) {
+  start = Int(@at) % bytes.size
+  for i in start..min(start + 1 + @size, bytes.size) { bytes[i] = @byte }
+}
+
+test "whatever is damaged, no answer before the last is dropped without a word" (
+  oldest: Answer,
+  others: List<Answer>,
+  newest: Answer,
+  blots: List<Blot>,
+  last_blot: Blot?,
+) with Storage = Disk() {
+  earlier = [oldest] + others
+  var lines = earlier.map(answer => encode(answer)).join("").into_bytes()
+  for blot in blots { blot.spoil(edit lines) }
+
+  // If nothing showed where the last line begins, the damage would look just like a torn write.
+  var last_line = encode(newest).into_bytes()
+  middle = last_line.size / 2
+  newline = last_line.size - 1
+  if last_blot is some(blot) { blot.spoil(edit last_line[middle..newline]) }
+
+  Storage.write_from(0, lines + last_line)
+  found = saved_answers() catch Damaged(_) { return }
+  expect found.first_items(earlier.size) == earlier
+}
+
+test "a garbled last write is never taken for damage, whatever its card says" (
+  card: Text,
+  blots: List<Blot>,
+) with Storage = Disk() {
+  var line = encode(answer_to(each(card, encode(third), "{card} \{"), 1)).into_bytes()
+  for blot in blots { blot.spoil(edit line) }
+  Storage.write_from(0, concat([encode(first), line]))
+  expect saved_answers().first() == first
+}
+
 test "a save that failed is replaced by the next one" with Storage = Disk() {
   var journal = Journal.open().0
   Storage.set_next_sync_failing(true)

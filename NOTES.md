@@ -30,8 +30,9 @@
 - Of two answers with the same reading and counter, the one from the device named first comes first.
 - Factors have up to three decimal places. The right one is above 1, and the wrong one is from 0 to
   below 1. Waits are whole seconds, rounded up after a right answer and down after a wrong one.
-- A device refuses to start if its journal has a damaged line before a good one, a gap or a repeat.
-  A damaged last line is taken for a torn write, and is dropped.
+- A device refuses to start if its journal has a gap, a repeat, a damaged line before the last, or an
+  intact line that it can't read. A damaged last line is taken for a torn write, and is dropped. So
+  is damage up to the end of the file that leaves no newline, or no sign that a second line began.
 - Cards are told apart by their exact spelling. In a script, a run of spaces counts as one.
 - In a script, an answer on a device that's down is not given, and `--detail events` says so.
 - `--crashes` is spread over a day's hours, so a device can crash twice in a day, and at 100 some days

@@ -87,7 +87,7 @@ A script for `play` has one step on each line, and `#` begins a comment line. On
 
 - That a device still starts after a power cut that garbled its last line, and leaves that line out.
   That rests on the checksum.
-- That a device refuses a journal that has a damaged line before a good one, a gap or a repeat.
+- That a device refuses a journal that has a gap, a repeat, or damage that no torn write explains.
 - That syncs go on being tried, so that every answer reaches every device once they can talk.
 - The simulator, scripts, options and report. Each option is tested to cause the fault that it names.
 

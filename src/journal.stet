@@ -109,14 +109,28 @@ pub fn Journal.open() -> (Journal, List<Answer>) {
   }
 
   // Only the last write can be torn. To carry on past earlier damage would lose saved answers.
-  (_, after_bad_line) = contents[end..].cut('\n')
-  if after_bad_line is some(rest) and rest.split('\n').any(line => decode(line) is not none) {
-    fail Damaged { line_number: answers.size + 1 }
-  }
+  if not could_be_torn_write(contents[end..]) { fail Damaged { line_number: answers.size + 1 } }
 
   // If the app was killed between a write and its sync, that line can be read but isn't safe yet.
   Storage.sync()
   (Journal { end, saved: proof_only(contents[..end]), answers: proof_only(answers) }, answers)
+}
+
+// What follows the checksum on every line. A card can't imitate it, since JSON escapes its quotes.
+const after_checksum = ` {"review":`
+const checksum_size = 8
+
+// Whether a crash in the middle of one write could have left these bytes after the last good line.
+fn could_be_torn_write(tail: [u8]) -> Bool {
+  claim if not tail.has('\n') { result }
+
+  (line, some(_)) = tail.cut('\n') else return true
+
+  // A line with the right checksum was written whole, even if this program can't read it.
+  if checked_body(line) is not none { return false }
+
+  // Garbling can add a newline or remove one, but can't begin a second line.
+  not tail[min(checksum_size + 1, tail.size)..].contains(after_checksum)
 }
 
 // Once this has returned, the answer survives any crash. If it fails, the answer may or may not.
@@ -174,10 +188,21 @@ fn encode(answer: Answer) -> Text {
   "{checksum(body)} {body}\n"
 }
 
+// Returns what follows a line's checksum, or none if the checksum is wrong.
+fn checked_body(line: [u8]) -> [u8]? {
+  claim if line.cut(' ') is (sum, some(body)) and sum == checksum_of(body) {
+    result == body
+  } else {
+    result is none
+  }
+
+  (sum, some(body)) = line.cut(' ') else return none
+  if sum == checksum(body).bytes { body } else { none }
+}
+
 fn decode(line: [u8]) -> Answer? {
   claim every answer: Answer { (result == answer) == is_line_of(line, answer) }
 
-  (sum, some(body)) = line.cut(' ') else return none
-  if sum != checksum(body).bytes { return none }
+  body = try checked_body(line)
   json.try_decode<Answer>(try body.utf8())
 }

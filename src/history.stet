@@ -18,7 +18,7 @@ pub data Answer {
   number: Size,
 }
 
-pub Answer is Json
+pub Answer is Json { is_saved = true }
 
 // The wait that's left by running through these answers from the first.
 pub spec fn wait_after(answers: [Answer], factors: Factors) -> Wait {

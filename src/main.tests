@@ -243,6 +243,14 @@ test "--crashes sets how often devices crash" with scenarios {
   })
 }
 
+test "at --crashes 100, a device crashes every day" with scenarios {
+  with_tool(() => {
+    output = simulated_output("--days 20 --devices 1 --crashes 100 --detail events")
+    crashes = output.lines().filter(line => line.ends_with("crashes") or line.ends_with("power"))
+    expect crashes.chunks_by(line => line[..10]).size == 20
+  })
+}
+
 // Returns how far ahead a line of the trace sets a clock, or none if it's about something else.
 fn clock_error_in(line: Str) -> Duration? {
   (amount, direction) = (try line.cut_text(" has its clock set ").1).cut(' ')

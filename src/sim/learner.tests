@@ -2,10 +2,13 @@ import /src/schedule { Factors }
 import ./network { Faults }
 import ./world { Event, Observer, Settings }
 
-type Events { all: List<Event> = [] }
+type Events { all: List<Event> = [], crash_days: Set<(DeviceId, Moment)> = Set() }
 
 Events is Observer {
-  fn note(edit self, _at: Moment, _device: DeviceId, event: Event) { @all.push(event) }
+  fn note(edit self, at: Moment, device: DeviceId, event: Event) {
+    @all.push(event)
+    if event is :crashed(_) { @crash_days.add((device, at.round_down(24h))) }
+  }
 }
 
 with Observer = Events {}
@@ -67,4 +70,27 @@ test "the learner leaves a card alone until it's due" {
 
   run(edit simulated, calm, 1)
   expect Observer.all.count(event => event is :answered(_)) == 1
+}
+
+test "a certain crash comes to each device each day, whatever there is to save" (
+  seed: Int,
+  recall: Percent,
+  offline: Percent,
+) {
+  _ = settled(Plan { ..stormy, days: 5, recall, offline }, seed)
+  for id in 0..4 {
+    for day in 0..5 {
+      expect Observer.crash_days.has((id, world.start_time + 24h * day))
+    }
+  }
+
+  expect Observer.crash_days.size == 4 * 5
+}
+
+test "a device crashes on the share of its days that the plan gives" {
+  crashes = each(5, 20, 50, 80)
+  _ = settled(Plan { ..stormy, days: 250, recall: 100, crashes }, 1)
+
+  // The four devices have 1,000 days between them.
+  expect (Observer.crash_days.size - 10 * crashes).abs() <= 40
 }

@@ -35,7 +35,6 @@
   is damage up to the end of the file that leaves no newline, or no sign that a second line began.
 - Cards are told apart by their exact spelling. In a script, a run of spaces counts as one.
 - In a script, an answer on a device that's down is not given, and `--detail events` says so.
-- `--crashes` is spread over a day's hours, so a device can crash twice in a day, and at 100 some days
-  still have no crash.
+- In a made-up run, a device crashes at most once a day. A script can crash it more often.
 - A run starts on 2027-01-01, and times are in UTC. Its length, a delay and a clock's error can each
   be up to 36,500 days, so that every date fits in the calendar.

@@ -234,8 +234,8 @@ test "--delay sets how late a message can be" with scenarios {
 }
 
 test "--crashes sets how often devices crash" with scenarios {
-  // There are 100 days of a device in the run. A crash is put off if it waits for a save.
-  (percent, fewest, most) = each((0, 0, 0), (20, 10, 30), (100, 50, 120))
+  // There are 100 days of a device in the run.
+  (percent, fewest, most) = each((0, 0, 0), (20, 10, 30), (100, 100, 100))
   with_tool(() => {
     output = simulated_output("--days 25 --devices 4 --crashes {percent} --detail events")
     crashes = output.count(" crashes\n") + output.count(" loses power\n")

@@ -32,7 +32,7 @@ const time_per_answer = 5s
 pub fn run(edit simulated: World, plan: Plan, seed: Int) {
   var rng = random.stream(seed, 1)
   for hour in 0..plan.days * 24 {
-    for id in 0..simulated.device_count() { disturb(edit simulated, id, plan, hour == 0, edit rng) }
+    for id in 0..simulated.device_count() { disturb(edit simulated, id, plan, hour, edit rng) }
     if one_in(hours_between_sittings, edit rng) {
       study(edit simulated, rng.below(simulated.device_count()), plan, edit rng)
     }
@@ -43,7 +43,8 @@ pub fn run(edit simulated: World, plan: Plan, seed: Int) {
 
 fn one_in(count: Int, edit rng: Rng) -> Bool { rng.below(count) == 0 }
 
-fn disturb(edit simulated: World, id: DeviceId, plan: Plan, is_first_hour: Bool, edit rng: Rng) {
+fn disturb(edit simulated: World, id: DeviceId, plan: Plan, hour: Int, edit rng: Rng) {
+  is_first_hour = hour == 0
   if is_first_hour or one_in(hours_between_connection_changes, edit rng) {
     simulated.set_online(id, not happens(edit rng, plan.offline))
   }
@@ -55,10 +56,13 @@ fn disturb(edit simulated: World, id: DeviceId, plan: Plan, is_first_hour: Bool,
 
   if one_in(hours_before_restart, edit rng) { simulated.restart(id) }
 
-  if one_in(24, edit rng) and happens(edit rng, plan.crashes) {
-    crash = Crash.all[rng.below(Crash.all.size)]
-    if one_in(2, edit rng) { simulated.crash(id, crash) } else { simulated.plan_crash(id, crash) }
+  // The day's crash comes in the middle of a save, or else at an hour that's chosen evenly.
+  hours_left_today = 24 - hour % 24
+  if hours_left_today == 24 and happens(edit rng, plan.crashes) {
+    simulated.plan_crash(id, Crash.all[rng.below(Crash.all.size)])
   }
+
+  if one_in(hours_left_today, edit rng) { simulated.hasten_crash(id) }
 }
 
 // The learner answers the cards that this device says are due, so a device that's behind asks again

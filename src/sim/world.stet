@@ -138,9 +138,11 @@ pub fn World.set_clock(edit self, id: DeviceId, error: Duration) {
 
 // If the device is already down there's no app to kill, but a power cut still reaches its disk.
 pub fn World.crash(edit self, id: DeviceId, crash: Crash) {
-  edit node = @nodes[id]
-  if node.status is :down(_) and crash is :kill { return }
+  if @nodes[id].status is :running(_) or crash is :power_cut { @bring_down(id, crash) }
+}
 
+fn World.bring_down(edit self, id: DeviceId, crash: Crash) {
+  edit node = @nodes[id]
   if node.status is :running(running) {
     view = view_of(running)
     @audit.check_device(id, view)
@@ -157,8 +159,17 @@ pub fn World.plan_crash(edit self, id: DeviceId, crash: Crash?) {
   @nodes[id].disk.set_next_sync_failing(crash is not none)
 }
 
+// Makes a planned crash come now, if there is one. A device that's down crashes as it restarts.
+pub fn World.hasten_crash(edit self, id: DeviceId) {
+  crash = @nodes[id].coming_crash else return
+  if @nodes[id].status is :down(_) { return @restart(id) }
+  @plan_crash(id, none)
+  @crash(id, crash)
+}
+
 fn World.crash_as_planned(edit self, id: DeviceId) {
-  @crash(id, @nodes[id].coming_crash.take() else panic("a disk only fails for a planned crash"))
+  crash = @nodes[id].coming_crash.take() else panic("a disk only fails for a planned crash")
+  @bring_down(id, crash)
 }
 
 // Does nothing to a device that's running.

@@ -61,11 +61,12 @@ test "a planned crash also comes in the middle of a merge or a restart" {
   world.wait(1h)
   expect world.device(1) is none
 
-  world.plan_crash(1, :power_cut)
+  second_crash = each(Crash.all)
+  world.plan_crash(1, second_crash)
   world.restart(1)
   expect world.device(1) is none
   expect Observer.all.filter(event => event is :crashed(_) | :restarted)
-    == [:crashed(crash), :crashed(:power_cut)]
+    == [:crashed(crash), :crashed(second_crash)]
 
   views = world.settle()
   expect views[1]["gato"].answers.size == 1 and world.audit.violations.is_empty()

@@ -143,6 +143,22 @@ test "the trace tells of a crash in the middle of a save" with scenarios {
   })
 }
 
+test "the trace tells of a crash in the middle of a merge" with scenarios {
+  text = """
+    devices a b
+    answer a right gato
+    kill b while saving
+    wait 1h
+    """
+
+  with_tool(() => {
+    expect play_script(text, "--detail events").stdout.contains("""
+      2027-01-01 01:00:00  b is interrupted while merging an offer of 1 answer from a
+      2027-01-01 01:00:00  b crashes
+      """)
+  })
+}
+
 test "a script's control characters don't reach the terminal" with scenarios {
   with_tool(() => {
     result = play_script("\u{feff}devices a\u{1b}\nanswer a\u{1b} right \u{1b}", "--detail events")

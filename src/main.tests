@@ -237,6 +237,16 @@ test "--loss and --repeats each set their own fault" with scenarios {
   })
 }
 
+test "the report accounts for every message that isn't lost" (seed: Int) with scenarios {
+  with_tool(() => {
+    output = simulated_output("--days 3 --offline 20 --crashes 100 --detail messages --seed {seed}")
+    arrivals = output.lines().filter(line => line.contains(" from ") and not line.starts_with("ok"))
+    expect arrivals.size
+      == total_of("sent", output) - total_of("lost", output) + total_of("repeated", output)
+    expect arrivals.size == output.count(" gets ") + total_of("missed", output)
+  })
+}
+
 test "--delay sets how late a message can be" with scenarios {
   delay = each(0s, 10m, 72h)
   with_tool(() => {

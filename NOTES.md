@@ -35,6 +35,8 @@
   is damage up to the end of the file that leaves no newline, or no sign that a second line began.
 - Cards are told apart by their exact spelling. In a script, a run of spaces counts as one.
 - In a script, an answer on a device that's down is not given, and `--detail events` says so.
+- A message counts as missed if its device is offline or down, or crashes while saving from it. The
+  answer that was being saved may survive, and then isn't counted as a merge.
 - In a made-up run, a device crashes at most once a day. A script can crash it more often.
 - A run starts on 2027-01-01, and times are in UTC. Its length, a delay and a clock's error can each
   be up to 36,500 days, so that every date fits in the calendar.

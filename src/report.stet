@@ -54,7 +54,7 @@ fn Totals.count(edit self, event: Event) {
       @late += merged.count(one => one.later_answers > 0)
       @repeats_ignored += message.answers().size - merged.size
     }
-    :missed(_, _) => @missed += 1
+    :missed(_, _) | :merge_interrupted(_, _) => @missed += 1
     :crashed(_) => @crashes += 1
     :not_answered(_) | :went_online | :went_offline | :clock_set(_) | :restarted => {}
   }
@@ -80,6 +80,9 @@ fn Reporter.describe(self, event: Event) -> List<Text> {
       })
     }
     :missed(from, message) => @traffic("misses {message_text(message)} from {@names[from]}")
+    :merge_interrupted(from, message) => {
+      ["is interrupted while merging {message_text(message)} from {@names[from]}"]
+    }
     :went_online => ["goes online"]
     :went_offline => ["goes offline"]
     :clock_set(error) => {

@@ -25,7 +25,8 @@ pub type Event =
   | not_answered(Review)  // The device was down.
   | sent(DeviceId, Message, Fate)
   | received(DeviceId, Message, List<Merged>)
-  | missed(DeviceId, Message)  // The device was offline or down when this arrived.
+  | missed(DeviceId, Message)             // The device was offline or down when this arrived.
+  | merge_interrupted(DeviceId, Message)  // The device crashed while it was saving from this.
   | went_online
   | went_offline
   | clock_set(Duration)
@@ -236,6 +237,7 @@ fn World.deliver(edit self, packet: Packet) {
     receipt = with Storage = edit node.disk {
       running.receive(packet.message)
     } catch StorageFailed(_) {
+      Observer.note(@now, id, :merge_interrupted(packet.from, packet.message))
       @crash_as_planned(id)
       return
     }

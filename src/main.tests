@@ -330,6 +330,15 @@ test "--sitting and --days set how much is answered, and for how long" with scen
   })
 }
 
+test "a long sitting doesn't make the run longer than --days" with scenarios {
+  set_time_limit(120s)
+  with_tool(() => {
+    options = "--days 1 --devices 1 --cards 20000 --sitting 20000 --crashes 0 --detail events"
+    saves = simulated_output(options).lines().filter(line => line.contains(" saves "))
+    expect saves.last()?.first_bytes(10) == "2027-01-01"
+  })
+}
+
 test "--seed changes both the learner's days and the network's faults" with scenarios {
   with_tool(() => {
     // A lone device that never crashes leaves nothing to chance but the learner.

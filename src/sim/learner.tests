@@ -60,14 +60,17 @@ test "a made-up run reaches each kind of trouble" {
   )
 }
 
-test "the learner leaves a card alone until it's due" {
-  calm = Plan { ..stormy, days: 2, recall: 100, offline: 0, crashes: 0, skew: 0s, cards: ["gato"] }
-  var simulated = World(1, Settings {
+fn lone_device() -> World {
+  World(1, Settings {
     seed: 1,
     factors: Factors { right: 2, wrong: 0.5 },
     faults: Faults { loss: 0, repeats: 0, max_delay: 0s },
   })
+}
 
+test "the learner leaves a card alone until it's due" {
+  calm = Plan { ..stormy, days: 2, recall: 100, offline: 0, crashes: 0, skew: 0s, cards: ["gato"] }
+  var simulated = lone_device()
   run(edit simulated, calm, 1)
   expect Observer.all.count(event => event is :answered(_)) == 1
 }
@@ -93,4 +96,15 @@ test "a device crashes on the share of its days that the plan gives" {
 
   // The four devices have 1,000 days between them.
   expect (Observer.crash_days.size - 10 * crashes).abs() <= 40
+}
+
+// The longest of these takes three hours.
+type SittingSize = Int where 1 <= it <= 2160
+
+test "a run lasts just its days, however long a sitting is" (seed: Int, size: SittingSize) {
+  set_time_limit(120s)
+  cards = List.filled_by(3 * size, i => "word-{i}")
+  var simulated = lone_device()
+  run(edit simulated, Plan { ..stormy, days: 1, cards, sitting: size, crashes: 0 }, seed)
+  expect simulated.now == world.start_time + 24h
 }

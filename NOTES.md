@@ -38,5 +38,6 @@
 - A message counts as missed if its device is offline or down, or crashes while saving from it. The
   answer that was being saved may survive, and then isn't counted as a merge.
 - In a made-up run, a device crashes at most once a day. A script can crash it more often.
+- A made-up answer takes five seconds. A sitting ends early if its device crashes or the run ends.
 - A run starts on 2027-01-01, and times are in UTC. Its length, a delay and a clock's error can each
   be up to 36,500 days, so that every date fits in the calendar.

@@ -1,6 +1,7 @@
 // Makes up a run from a seed: a learner who studies on whichever device is at hand, while devices
 // go offline, crash and have their clocks changed.
 import random { Rng }
+import /src/schedule { Grade }
 import /src/stamp { DeviceId }
 import ./network { Percent, Span, happens }
 import ./world { Crash, World }
@@ -28,16 +29,27 @@ const hours_before_restart = 2
 
 const time_per_answer = 5s
 
+// The cards that the learner has yet to answer in a sitting, which may go on for hours.
+data Sitting { id: DeviceId = 0, cards: List<Text> = [] }
+
 // The world needs at least one device.
 pub fn run(edit simulated: World, plan: Plan, seed: Int) {
-  var rng = random.stream(seed, 1)
+  var rng = random.stream(seed, 1), sitting = Sitting {}
   for hour in 0..plan.days * 24 {
     for id in 0..simulated.device_count() { disturb(edit simulated, id, plan, hour, edit rng) }
-    if one_in(hours_between_sittings, edit rng) {
-      study(edit simulated, rng.below(simulated.device_count()), plan, edit rng)
+    if sitting.cards.is_empty() and one_in(hours_between_sittings, edit rng) {
+      sitting = sit_down(simulated, rng.below(simulated.device_count()), plan, edit rng)
     }
 
-    simulated.wait_until(world.start_time + 1h * (hour + 1))
+    end_of_hour = world.start_time + 1h * (hour + 1)
+    while simulated.now + time_per_answer <= end_of_hour and sitting.cards.pop() is some(card) {
+      grade = if happens(edit rng, plan.recall) { Grade.right } else { Grade.wrong }
+      simulated.answer(sitting.id, card, grade)
+      if simulated.device(sitting.id) is none { sitting.cards.clear() }
+      simulated.wait_until(simulated.now + time_per_answer)
+    }
+
+    simulated.wait_until(end_of_hour)
   }
 }
 
@@ -67,13 +79,9 @@ fn disturb(edit simulated: World, id: DeviceId, plan: Plan, hour: Int, edit rng:
 
 // The learner answers the cards that this device says are due, so a device that's behind asks again
 // for cards that were answered on another.
-fn study(edit simulated: World, id: DeviceId, plan: Plan, edit rng: Rng) {
-  device = simulated.device(id) else return
+fn sit_down(simulated: World, id: DeviceId, plan: Plan, edit rng: Rng) -> Sitting {
+  device = simulated.device(id) else return Sitting {}
   now = simulated.clock(id)
   due = plan.cards.filter(card => (device.collection.due(card) else now) <= now)
-  for card in rng.sample(due, plan.sitting) {
-    simulated.answer(id, card, if happens(edit rng, plan.recall) { :right } else { :wrong })
-    if simulated.device(id) is none { return }
-    simulated.wait_until(simulated.now + time_per_answer)
-  }
+  Sitting { id, cards: rng.sample(due, plan.sitting) }
 }

@@ -108,3 +108,17 @@ test "a run lasts just its days, however long a sitting is" (seed: Int, size: Si
   run(edit simulated, Plan { ..stormy, days: 1, cards, sitting: size, crashes: 0 }, seed)
   expect simulated.now == world.start_time + 24h
 }
+
+test "a sitting goes on past the end of the hour" {
+  cards = List.filled_by(1000, i => "word-{i}")
+  var simulated = lone_device()
+  run(edit simulated, Plan { ..stormy, days: 2, cards, sitting: 1000, crashes: 0, skew: 0s }, 1)
+
+  times = Observer.all.filter_map(event => if event is :answered(a) {
+    a.review.answered_at
+  } else {
+    none
+  })
+
+  expect times[999] - times[0] == time_per_answer * 999
+}

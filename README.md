@@ -58,7 +58,8 @@ A script for `play` has one step on each line, and `#` begins a comment line. On
 - That due date is the one that comes from running through the card's answers in timestamp order,
   so a late answer takes its proper place.
 - Each answer that a device holds counts exactly once, and only for its own card.
-- A new answer is stamped after every answer that its device holds.
+- A new answer is stamped after every answer that its device holds. The stamp has the device's clock
+  reading, unless one of those answers has a later reading.
 - A right answer multiplies the wait by its factor and strictly lengthens it, and a wrong one
   strictly shortens it by its own, until the wait reaches its longest or shortest.
 - Giving an answer adds that answer and no other. A message adds only answers that were in it. A

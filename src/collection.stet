@@ -37,6 +37,11 @@ pub type Collection {
     every answer in answers { @latest is some(stamp) and not stamp.is_before(answer.stamp) }
   }
 
+  // Nor does it run ahead of them all.
+  claim if @latest is some(stamp) {
+    @by_device.get(stamp.device) is some(answers) and answers.last()?.stamp == stamp
+  }
+
 spec fn lists(by_device: Map<DeviceId, List<Answer>>, answer: Answer) -> Bool {
   by_device.get(answer.stamp.device) is some(answers)
     and answer.number < answers.size
@@ -44,6 +49,10 @@ spec fn lists(by_device: Map<DeviceId, List<Answer>>, answer: Answer) -> Bool {
 }
 
 pub spec fn Collection.holds(self, answer: Answer) -> Bool { lists(@by_device, answer) }
+
+pub spec fn Collection.has_reading(self, reading: Moment) -> Bool {
+  any answer: Answer { @holds(answer) and answer.stamp.reading == reading }
+}
 
 pub spec fn Collection.holds_all(self, other: Collection) -> Bool {
   every answer: Answer {

@@ -104,6 +104,13 @@ pub fn Device.answer(edit self, review: Review) -> Answer {
     }
   }
 
+  // Its stamp has the clock's reading, unless an answer that it had seen has a later one.
+  claim if succeeds {
+    result.stamp.reading == review.answered_at
+      or result.stamp.reading > review.answered_at
+        and (old @collection).has_reading(result.stamp.reading)
+  }
+
   // It adds that one answer, under this device's next number, and drops none.
   claim if succeeds {
     result.stamp.device == @id and result.number == (old @collection).count_from(@id)

@@ -1,10 +1,22 @@
 # Notes
 
 ## Open questions about the spec
+- **Does a device have to survive a disk that forgets what it had synced?** The spec only names
+  crashes, so it doesn't. A device that's restored from a backup, or whose last saved line rots, gets
+  its lost answers back at its next sync, if another device has them. But if the learner answers on
+  it first, it uses a number again. The devices then keep different answers and due dates for good,
+  and take themselves to be in sync. A fresh id at each start would cure that, at the price of
+  messages that grow with each restart.
+- **Should a device trust a clock that's far ahead?** It does, since a timestamp has to follow all
+  that's been seen. After one answer from a clock that's a year fast, all timestamps share that
+  reading for a year, and answers that were given apart go by their counters and not by time. So a
+  wrong answer can be put before a right one from ten days earlier. The alternative is to hold back
+  an answer that's too far ahead, which needs a limit from the owner.
 - **What is a wait counted from?** The spec only says that timestamps give the order. A wait starts
   at what the answering device's own clock read, and not at the timestamp. One clock that's a year
   fast drags every device's timestamps a year ahead, and that would put off every card for a year.
-  This way it only puts off the cards that were last answered on that device.
+  This way it only puts off the cards that were last answered on that device. But a slow clock brings
+  its cards forward: a right answer on one that's a month behind can leave a card already overdue.
 - **May the factors differ between devices, or change?** Then the same answers would give different
   due dates. So they're one setting for all the devices, fixed for a run, and aren't synced.
 - **Is there a shortest or a longest wait?** The spec gives none, but without them a wait would
@@ -33,7 +45,9 @@
 - A device refuses to start if its journal has a gap, a repeat, a damaged line before the last, or an
   intact line that it can't read. A damaged last line is taken for a torn write, and is dropped. So
   is damage up to the end of the file that leaves no newline, or no sign that a second line began.
-- Cards are told apart by their exact spelling. In a script, a run of spaces counts as one.
+- Cards are told apart by their exact spelling, so "día" with its accent typed as a separate
+  character is another card. In a script, a run of spaces counts as one, and a `#` after the start of
+  a line is part of the card or name.
 - In a script, an answer on a device that's down is not given, and `--detail events` says so.
 - A message counts as missed if its device is offline or down, or crashes while saving from it. The
   answer that was being saved may survive, and then isn't counted as a merge.

@@ -35,7 +35,7 @@ A script for `play` has one step on each line, and `#` begins a comment line. On
 | `clock phone -3h` | Sets how far its clock is from the true time |
 | `kill phone`, `cut-power phone` | Crashes it. A power cut can also lose or tear an unfinished write |
 | `kill phone while saving`, `cut-power phone while saving` | Crashes it in the middle of its next save or restart |
-| `restart phone` | Starts it again from its disk |
+| `restart phone` | Starts it again from its disk, if it's down |
 | `show` | Prints each device's due dates |
 
 ## How it works
@@ -49,7 +49,8 @@ A script for `play` has one step on each line, and `#` begins a comment line. On
   counts, and send each other what's missing, including answers that came from a third.
 - **Disk** (src/journal.stet). A device appends each answer to a journal with a checksum, and syncs
   it before it shows or sends that answer. A restart rebuilds the clock and the schedule from there.
-- **Simulation** (src/sim/). Disks are simulated too, so the command writes no files.
+- **Simulation** (src/sim/). Disks are simulated too, so the command writes no files. Each
+  restart reads and audits a whole journal, so a run's time grows as its crashes times its answers.
 
 ## What's proved
 
@@ -77,7 +78,7 @@ A script for `play` has one step on each line, and `#` begins a comment line. On
 
 - The restart proof assumes that the disk still has what it synced. That's proved of the simulated
   disk's power cut, and only tested of its writes and syncs. Restoring a device from an old backup
-  isn't covered.
+  isn't covered, and can leave devices disagreeing for good (NOTES.md).
 - The sync proofs assume that the two devices don't hold different answers under the same device and
   number. A new answer is proved to take its device's next number, and a restart to forget none. But
   the step from there to a whole run is only tested, and needs devices to have different ids and

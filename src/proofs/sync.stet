@@ -63,6 +63,10 @@ pub proof fn a_reply_can_be_late(asker: Collection, counts: Counts, later: Colle
   require later.holds_all(asker)
 
   claim later.has_reached(counts)
+
+  prove every device: DeviceId { asker.count_from(device) <= later.count_from(device) } by {
+    a_count_never_falls(asker, later, device)
+  }
 }
 
 // Partway through the answers that it's owed, a device either has the next one or can add it.

@@ -188,6 +188,7 @@ pub fn Collection.missing_from(self, counts: Counts) -> List<Answer> {
 
   var missing = List<Answer>()
   for device, answers in @by_device {
+    // So far, it's a catch-up for the devices that have been visited.
     invariant has_no_gaps(missing, counts)
     invariant every answer in missing { @holds(answer) and is_beyond(counts, answer) }
     invariant every answer: Answer {

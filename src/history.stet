@@ -62,8 +62,9 @@ pub fn History.insert(edit self, answer: Answer) -> Size {
   @answers.insert(place, answer)
   @waits.truncate(place)
   for i in place..@answers.size {
-    // The waits before this answer are up to date.
     invariant @waits.size == i
+
+    // The waits before this answer are up to date.
     invariant every j, wait in @waits { wait == wait_after(@answers[..j + 1], @factors) }
 
     previous = @waits.last() else schedule.new_card_wait

@@ -102,12 +102,6 @@ pub fn Journal.open() -> (Journal, List<Answer>) {
     }
   }
 
-  prove every earlier: Journal {
-    if earlier.saved.is_prefix_of(contents) and not contents[earlier.saved.size..].has('\n') {
-      lines.size == earlier.answers.size + 1
-    }
-  }
-
   // Only the last write can be torn. To carry on past earlier damage would lose saved answers.
   if not could_be_torn_write(contents[end..]) { fail Damaged { line_number: answers.size + 1 } }
 
@@ -184,7 +178,6 @@ fn encode(answer: Answer) -> Text {
   // Neither hex nor compact JSON has a newline, and hex has no space to cut at.
   prove not body.bytes.has('\n')
   proof codec.hex_digits_match_bytes(crc.crc32c_of(0, body).be_bytes())
-  proof cut_join(checksum_of(body), ' ', body)
   "{checksum(body)} {body}\n"
 }
 

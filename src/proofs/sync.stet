@@ -28,9 +28,6 @@ pub fn one_sync_is_enough(edit a: Device, edit b: Device) {
     prove hello is :hello(counts) and second.is_catch_up(message.answers(), counts)
     rest = a.receive(message).reply
     prove if do_agree { a.collection.holds_all(b.collection) }
-    prove every answer: Answer {
-      if a.collection.holds(answer) { first.holds(answer) or second.holds(answer) }
-    }
 
     if rest is some(last) {
       // And the rest has all that `b` lacks.

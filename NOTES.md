@@ -1,30 +1,12 @@
 # Notes
 
 ## Open questions about the spec
-- **Does a device have to survive a disk that forgets what it had synced?** The spec only names
-  crashes, so it doesn't. A device that's restored from a backup, or whose last saved line rots, gets
-  its lost answers back at its next sync, if another device has them. But if the learner answers on
-  it first, it uses a number again. The devices then keep different answers and due dates for good,
-  and take themselves to be in sync. A fresh id at each start would cure that, at the price of
-  messages that grow with each restart.
-- **Should a device trust a clock that's far ahead?** It does, since a timestamp has to follow all
-  that's been seen. After one answer from a clock that's a year fast, all timestamps share that
-  reading for a year, and answers that were given apart go by their counters and not by time. So a
-  wrong answer can be put before a right one from ten days earlier. The alternative is to hold back
-  an answer that's too far ahead, which needs a limit from the owner.
-- **What is a wait counted from?** The spec only says that timestamps give the order. A wait starts
-  at what the answering device's own clock read, and not at the timestamp. One clock that's a year
-  fast drags every device's timestamps a year ahead, and that would put off every card for a year.
-  This way it only puts off the cards that were last answered on that device. But a slow clock brings
-  its cards forward: a right answer on one that's a month behind can leave a card already overdue.
-- **May the factors differ between devices, or change?** Then the same answers would give different
-  due dates. So they're one setting for all the devices, fixed for a run, and aren't synced.
-- **Is there a shortest or a longest wait?** The spec gives none, but without them a wait would
-  round to nothing or outgrow the calendar. A wait stays between a minute and 36,500 days.
+None.
 
 ## Rules that must always hold
-1. Devices that hold the same answers show me exactly the same due dates, whatever their clocks say,
-   and even if timestamps tie.
+1. Devices that hold the same answers show me exactly the same due dates and histories, under either
+   `--early` setting, however the answers arrived, whatever their clocks say, and even if timestamps
+   tie.
 2. Once a device has told me that an answer is saved, it's never lost, and it reaches all my devices
    when they can talk again.
 3. No answer counts twice, however often it's sent.
@@ -33,9 +15,27 @@
 5. An answer that arrives late takes its proper place, and the card is due just when it would have
    been had the answer come on time.
 6. A right answer lengthens a card's wait by my factor and a wrong one shortens it by my other
-   factor. Neither ever does the opposite.
+   factor. Neither ever does the opposite. The only exception is an early right answer under
+   `--early earned`, which never shortens the wait, nor adds more than its gap earns.
+7. A history's last row has the due date that its device shows.
 
 ## Other rules that a user would notice
+- The factors and `--early` are one setting for all the devices, fixed for a run, and aren't synced.
+- A wait counts from what the answering device's own clock read, and not from the timestamp. So a
+  right answer on a clock that's a month behind can leave a card already overdue.
+- A clock that's far ahead is trusted. After one answer from a clock that's a year fast, timestamps
+  share that reading for a year, and answers that were given apart go by their counters, not by time.
+- A disk that forgets what it synced is outside the rules. If a device is restored from a backup, and
+  the learner answers on it before it syncs, the devices can disagree for good.
+- An answer's gap is its time less that of the card's previous answer in timestamp order, right or
+  wrong, each by its own device's clock. It's rounded down to a second, and is zero if negative.
+- Under `earned`, a right answer is early if its gap is shorter than the wait before it. It adds
+  (right factor − 1) × gap, rounded up to a second, up to the longest wait. A card's first answer is
+  never early. An answer that arrives late can make a later one early, or stop it being early.
+- The `Early:` total is only printed under `earned`. It counts the right answers that the first
+  device holds after the last sync, so it includes one that survived the crash that interrupted it.
+- Asking for a history changes nothing in a run. `--history` takes its card exactly as it's spelled,
+  spaces included, and a card that nobody answered is `new`.
 - An answer that a crash interrupts before it's confirmed either counts once on every device or on
   none. If the learner gives it again, that's a new answer.
 - Two answers to one card on two devices both count, however close together they are.

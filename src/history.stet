@@ -1,6 +1,6 @@
 // One card's answers in timestamp order, and the due date that follows from them.
 import json { Json }
-import ./schedule { Factors, Grade, Wait }
+import ./schedule { Factors, Gap, Grade, Wait }
 import ./stamp { Stamp }
 
 // What the learner did.
@@ -20,10 +20,16 @@ pub data Answer {
 
 pub Answer is Json { is_saved = true }
 
+spec fn last_gap(answers: [Answer]) -> Gap? {
+  [.., previous, last] = answers else return none
+  schedule.gap_between(previous.review.answered_at, last.review.answered_at)
+}
+
 // The wait that's left by running through these answers from the first.
 pub spec fn wait_after(answers: [Answer], factors: Factors) -> Wait {
   last = answers.last() else return schedule.new_card_wait
-  factors.next_wait(wait_after(answers[..answers.size - 1], factors), last.review.grade)
+  before = wait_after(answers[..answers.size - 1], factors)
+  factors.next_wait(before, last.review.grade, last_gap(answers))
 }
 
 pub spec fn in_order(answers: [Answer]) -> Bool {
@@ -44,6 +50,11 @@ pub fn History.new(factors: Factors) -> History {
   claim result.factors == factors and result.answers.is_empty()
 
   History { factors, answers: [], waits: [] }
+}
+
+fn gap_at(answers: [Answer], index: Size) -> Gap? {
+  if index == 0 { return none }
+  schedule.gap_between(answers[index - 1].review.answered_at, answers[index].review.answered_at)
 }
 
 // Puts an answer in its place, and recomputes the schedule from there. Returns how many answers
@@ -68,7 +79,7 @@ pub fn History.insert(edit self, answer: Answer) -> Size {
     invariant every j, wait in @waits { wait == wait_after(@answers[..j + 1], @factors) }
 
     previous = @waits.last() else schedule.new_card_wait
-    @waits.push(@factors.next_wait(previous, @answers[i].review.grade))
+    @waits.push(@factors.next_wait(previous, @answers[i].review.grade, gap_at(@answers, i)))
   }
 
   @answers.size - 1 - place

@@ -1,4 +1,5 @@
 import random
+import ./schedule { EarlyRule }
 
 const factors = Factors { right: 2, wrong: 0.5 }
 
@@ -12,11 +13,11 @@ fn answer_on(day_number: Int, device: Size, grade: Grade) -> Answer {
   }
 }
 
-fn history_of(answers: [Answer]) -> History {
+fn history_of(answers: [Answer], early: EarlyRule = :full) -> History {
   // A history is never given two answers with one stamp, since its collection turns repeats away.
   require Set.of(answers.map(answer => answer.stamp)).size == answers.size
 
-  var history = History(factors)
+  var history = History(Factors { ..factors, early })
   for answer in answers { _ = history.insert(answer) }
   history
 }
@@ -47,11 +48,34 @@ test "a timestamp that another clock dragged ahead doesn't put the card off" {
   expect history_of([dragged]).due() == day(3)
 }
 
-test "any order of arrival gives the same history" (grades: List<Grade>, seed: Int) {
+test "a late answer can make a later one early" {
+  var history = history_of([answer_on(0, 0, :right), answer_on(2, 0, :right)], :earned)
+  expect history.due() == day(6)
+  _ = history.insert(answer_on(1, 1, :right))
+  expect history.waits == [2 * 86_400, 3 * 86_400, 4 * 86_400]
+}
+
+test "a late answer can stop a later one being early" {
+  var history = history_of([answer_on(0, 0, :right), answer_on(1, 0, :right)], :earned)
+  expect history.due() == day(4)
+  _ = history.insert(answer_on(0, 1, :wrong))
+  expect history.waits == [2 * 86_400, 86_400, 2 * 86_400]
+}
+
+test "a gap goes by the devices' own clocks, and not by the timestamps" {
+  dragged = Answer { ..answer_on(365, 0, :right), review: answer_on(1, 0, :right).review }
+  expect history_of([answer_on(0, 0, :right), dragged], :earned).due() == day(4)
+}
+
+test "any order of arrival gives the same history" (
+  grades: List<Grade>,
+  seed: Int,
+  early: EarlyRule,
+) {
   // Three devices answer at the same time each day.
   on_time = List.filled_by(grades.size, i => answer_on(i / 3, i % 3, grades[i]))
   var shuffled = copy on_time, rng = random.new(seed)
   rng.shuffle(edit shuffled)
-  expect history_of(shuffled).answers == on_time
-  expect history_of(shuffled).due() == history_of(on_time).due()
+  expect history_of(shuffled, early).answers == on_time
+  expect history_of(shuffled, early).due() == history_of(on_time, early).due()
 }

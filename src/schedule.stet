@@ -7,7 +7,11 @@ const units_in_one = 1000
 
 pub type RightFactor = Factor where it > 1, "has to be more than 1"
 pub type WrongFactor = Factor where 0 <= it < 1, "has to be at least 0 and less than 1"
-pub data Factors { right: RightFactor, wrong: WrongFactor }
+
+// What a right answer counts for if it comes before the card's wait is over.
+pub type EarlyRule = full | earned
+
+pub data Factors { right: RightFactor, wrong: WrongFactor, early: EarlyRule = :full }
 
 // Waits are whole seconds.
 pub const shortest_wait = 60
@@ -16,24 +20,56 @@ pub const longest_wait = 36_500 * 86_400
 
 pub type Wait = Int where shortest_wait <= it <= longest_wait
 
-pub fn Factors.next_wait(self, wait: Wait, grade: Grade) -> Wait {
+// The whole seconds from a card's previous answer to this one. Its first answer has no gap.
+pub type Gap = Size
+
+// Each time is by the answering device's own clock, so the later answer may have the earlier time.
+pub fn gap_between(previous: Moment, answered_at: Moment) -> Gap {
+  claim result == max((answered_at.micros() - previous.micros()).floor_div(1_000_000), 0)
+
+  max((answered_at - previous).seconds(), 0)
+}
+
+// Returns the gap of an answer that's early, or none if the answer counts in full.
+pub fn Factors.early_gap(self, wait: Wait, grade: Grade, gap: Gap?) -> Gap? {
+  if @early is :earned and grade is :right and gap is some(seconds) and seconds < wait {
+    seconds
+  } else {
+    none
+  }
+}
+
+pub fn Factors.next_wait(self, wait: Wait, grade: Grade, gap: Gap?) -> Wait {
+  spec seconds = gap else wait
+  spec is_early = @early is :earned and grade is :right and seconds < wait
+
   claim never panics
 
-  // The wait is multiplied by the factor, and rounded away from what it was.
-  claim if grade is :right {
+  // An early answer adds what its gap earns. Any other multiplies the wait by its factor, and
+  // rounds it away from what it was.
+  claim if is_early {
+    result == min(wait + (seconds * (@right.units - 1000)).ceil_div(1000), longest_wait)
+  } else if grade is :right {
     result == min((wait * @right.units).ceil_div(1000), longest_wait)
   } else {
     result == max((wait * @wrong.units).floor_div(1000), shortest_wait)
   }
 
   // However close to 1 a factor is, rounding never cancels an answer or turns it around.
-  claim if grade is :right { result > wait or result == longest_wait }
+  claim if grade is :right and not is_early { result > wait or result == longest_wait }
   claim if grade is :wrong { result < wait or result == shortest_wait }
+
+  // Answering early never costs any of the wait, and never gains more than answering on time.
+  claim if grade is :right { wait <= result <= (wait * @right.units).ceil_div(1000) }
+
+  // Nor does it gain a whole second more than its gap earns, so an instant repeat gains nothing.
+  claim if is_early { (result - wait - 1) * 1000 < seconds * (@right.units - 1000) }
 
   match grade {
     :right => {
-      longer = (i128(wait) * @right.units + units_in_one - 1) / units_in_one
-      Wait(min(longer, longest_wait))
+      credited = @early_gap(wait, grade, gap) else wait
+      added = (i128(credited) * (@right.units - units_in_one) + units_in_one - 1) / units_in_one
+      Wait(min(wait + added, longest_wait))
     }
     :wrong => max(wait * @wrong.units / units_in_one, shortest_wait)
   }

@@ -1,18 +1,48 @@
 const usual = Factors { right: 2.5, wrong: 0.5 }
 
 test "a right answer lengthens the wait, and a wrong one shortens it" {
-  expect usual.next_wait(1000, :right) == 2500
-  expect usual.next_wait(1000, :wrong) == 500
+  expect usual.next_wait(1000, :right, none) == 2500
+  expect usual.next_wait(1000, :wrong, none) == 500
 }
 
 test "a factor that's close to 1 still moves a short wait" {
   gentle = Factors { right: 1.001, wrong: 0.999 }
-  expect gentle.next_wait(100, :right) == 101
-  expect gentle.next_wait(100, :wrong) == 99
+  expect gentle.next_wait(100, :right, none) == 101
+  expect gentle.next_wait(100, :wrong, none) == 99
 }
 
 test "a wait stays between a minute and 36,500 days" {
   extreme = Factors { right: 9_000_000_000_000_000, wrong: 0 }
-  expect extreme.next_wait(each(60, longest_wait), :right) == 3_153_600_000
-  expect extreme.next_wait(each(60, longest_wait), :wrong) == 60
+  expect extreme.next_wait(each(60, longest_wait), :right, none) == 3_153_600_000
+  expect extreme.next_wait(each(60, longest_wait), :wrong, none) == 60
+}
+
+test "a gap is rounded down to whole seconds, and is never negative" {
+  previous = Moment.from_ms(10_900)
+  expect gap_between(previous, previous + 999ms) == 0
+  expect gap_between(previous, previous + 2200ms) == 2
+  expect gap_between(previous, previous - each(0s, 1ms, 48h)) == 0
+}
+
+const earned = Factors { ..usual, early: :earned }
+
+test "an early right answer adds what its gap earns, rounded up" {
+  expect earned.next_wait(1000, :right, 0) == 1000
+  expect earned.next_wait(1000, :right, 1) == 1002
+  expect earned.next_wait(1000, :right, 100) == 1150
+  expect earned.next_wait(1000, :right, 999) == 2499
+}
+
+test "any other answer counts in full" {
+  expect earned.next_wait(1000, :right, none) == 2500
+  expect earned.next_wait(1000, :right, each(1000, 1001, 1_000_000)) == 2500
+  expect earned.next_wait(1000, :wrong, each(0, 999, 1000)) == 500
+  expect usual.next_wait(1000, :right, each(0, 999)) == 2500
+}
+
+test "an early answer stops at the longest wait" {
+  extreme = Factors { ..earned, right: 9_000_000_000_000_000 }
+  expect extreme.next_wait(60, :right, 0) == 60
+  expect extreme.next_wait(60, :right, 1) == 3_153_600_000
+  expect extreme.next_wait(longest_wait, :right, longest_wait - 1) == 3_153_600_000
 }

@@ -3,7 +3,7 @@ import cli
 import io
 import ./journal { Journal, Storage }
 import ./report { Detail, Reporter }
-import ./schedule { Factors, RightFactor, WrongFactor }
+import ./schedule { EarlyRule, Factors, RightFactor, WrongFactor }
 import ./script { Script }
 import ./sim/learner { Plan }
 import ./sim/network { Faults, Percent, Span }
@@ -16,6 +16,7 @@ claim never uses Storage.write_from except [Journal.append]
 data Options {
   right: RightFactor = 2.5,  // multiply a card's wait by this after a right answer
   wrong: WrongFactor = 0.5,  // multiply it by this after a wrong answer
+  early: EarlyRule = :full,  // what a right answer counts for before its card is due
   loss: Percent = 20,        // lose this percentage of messages
   repeats: Percent = 10,     // deliver this percentage of the rest twice
   delay: Span = 2h,          // delay each message by up to this long
@@ -42,7 +43,10 @@ data Simulate {
   skew: Span = 6h,        // how far a clock may be ahead or behind
 }
 
-Options is cli.Cli { detail as "--detail", command as "COMMAND" }
+Options is cli.Cli {
+  early as "--early", detail as "--detail", command as "COMMAND"
+}
+
 Simulate is cli.Cli
 
 // What happens to the devices in a run.
@@ -98,7 +102,7 @@ fn run(options: Options, names: [Text], story: Story) -> u8 {
   var reporter = Reporter(names, options.detail)
   var simulated = World(names.size, Settings {
     seed: options.seed,
-    factors: Factors { right: options.right, wrong: options.wrong },
+    factors: Factors { right: options.right, wrong: options.wrong, early: options.early },
     faults: Faults { loss: options.loss, repeats: options.repeats, max_delay: options.delay },
   })
 

@@ -27,6 +27,7 @@ test "every rule holds at the ends of the options' ranges" with scenarios {
 
   with_tool(() => {
     expect run_command("simulate --days 5 {extreme}").exit_code == 0
+    expect run_command("simulate --days 5 --early earned {extreme}").exit_code == 0
   })
 }
 
@@ -36,6 +37,7 @@ test "an option that's out of range is refused by name" with scenarios {
     ("--right", "1.0001"),
     ("--wrong", "1"),
     ("--wrong", "-0.5"),
+    ("--early", "half"),
     ("--loss", "101"),
     ("--delay", "-1s"),
     ("--skew", "101y"),
@@ -380,5 +382,17 @@ test "--right and --wrong each set their own factor" with scenarios {
     write_file("script", "devices a\nanswer a right gato\nanswer a wrong pez")
     expect run_command("play script --right 3 --wrong 0.25").stdout
       .contains("gato  2027-01-04 00:00:00 (1)\npez   2027-01-01 06:00:00 (1)\n")
+  })
+}
+
+// ---- Earned waits
+
+test "--early sets what an early right answer earns, and is full unless it's given" with scenarios {
+  text = "devices a\nanswer a right gato\nwait 6h\nanswer a right gato"
+  with_tool(() => {
+    earned = play_script(text, "--early earned")
+    expect earned.exit_code == 0 and earned.stdout.contains("gato  2027-01-03 12:00:00 (2)\n")
+    expect play_script(text).stdout.contains("gato  2027-01-05 06:00:00 (2)\n")
+    expect play_script(text, "--early full") == play_script(text)
   })
 }

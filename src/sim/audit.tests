@@ -1,5 +1,5 @@
 // An audit that passed everything would hide any bug, so these show it a breach of each rule.
-import /src/schedule { Grade }
+import /src/schedule { EarlyRule, Grade }
 import /src/stamp { Stamp }
 
 fn day(n: Int) -> Moment { Moment.epoch() + 24h * n }
@@ -19,8 +19,8 @@ fn showing(answers: List<Answer>, due_day: Int) -> View {
   Map.of_pairs([("gato", CardView { answers, due: day(due_day) })])
 }
 
-fn audit_of(saved: [Answer]) -> Audit {
-  var audit = Audit(Factors { right: 2, wrong: 0.5 })
+fn audit_of(saved: [Answer], early: EarlyRule = :full) -> Audit {
+  var audit = Audit(Factors { right: 2, wrong: 0.5, early })
   for answer in saved {
     audit.note_attempt(answer.review)
     audit.note_saved(answer.stamp.device, answer.review, answer)
@@ -46,6 +46,15 @@ test "devices that did everything right pass" {
 
 test "a due date that follows the order of arrival is caught" {
   expect broken_at_end([first, second], [showing([second, first], 1)]) == [:replayed]
+}
+
+test "a due date that follows the other rule for early answers is caught" {
+  answers = [first, answer_on(1, 1, :right)]
+  (shown_by, due_day) = each((EarlyRule.full, 5), (EarlyRule.earned, 4))
+  early = each(EarlyRule.all)
+  var audit = audit_of(answers, early)
+  audit.check_settled([showing(answers, due_day)])
+  expect audit.broken() == if early == shown_by { List<Rule>() } else { [Rule.replayed] }
 }
 
 test "devices that disagree are caught" {

@@ -1,4 +1,4 @@
-import /src/schedule { Factors }
+import /src/schedule { EarlyRule, Factors }
 import ./network { Faults }
 import ./world { Event, Observer, Settings }
 
@@ -23,10 +23,10 @@ const stormy = Plan {
   skew: 48h,
 }
 
-fn settled(plan: Plan, seed: Int) -> World {
+fn settled(plan: Plan, seed: Int, early: EarlyRule = :full) -> World {
   var simulated = World(4, Settings {
     seed,
-    factors: Factors { right: 1.3, wrong: 0.3 },
+    factors: Factors { right: 1.3, wrong: 0.3, early },
     faults: Faults { loss: 30, repeats: 30, max_delay: 12h },
   })
 
@@ -36,7 +36,7 @@ fn settled(plan: Plan, seed: Int) -> World {
 }
 
 test "every rule holds in a made-up run" (seed: Int) {
-  expect settled(stormy, seed).audit.violations.keys() == []
+  expect settled(stormy, seed, each(EarlyRule.all)).audit.violations.keys() == []
 }
 
 test "a made-up run reaches each kind of trouble" {
@@ -60,10 +60,10 @@ test "a made-up run reaches each kind of trouble" {
   )
 }
 
-fn lone_device() -> World {
+fn lone_device(early: EarlyRule = :full) -> World {
   World(1, Settings {
     seed: 1,
-    factors: Factors { right: 2, wrong: 0.5 },
+    factors: Factors { right: 2, wrong: 0.5, early },
     faults: Faults { loss: 0, repeats: 0, max_delay: 0s },
   })
 }
@@ -73,6 +73,16 @@ test "the learner leaves a card alone until it's due" {
   var simulated = lone_device()
   run(edit simulated, calm, 1)
   expect Observer.all.count(event => event is :answered(_)) == 1
+}
+
+test "the learner goes by the due date that the setting gives" {
+  // Three answers at once put the card off for eight days in full, but only earn two.
+  (early, answers) = each((EarlyRule.full, 3), (EarlyRule.earned, 4))
+  calm = Plan { ..stormy, days: 5, recall: 100, offline: 0, crashes: 0, skew: 0s, cards: ["gato"] }
+  var simulated = lone_device(early)
+  for _ in 0..3 { simulated.answer(0, "gato", :right) }
+  run(edit simulated, calm, 1)
+  expect Observer.all.count(event => event is :answered(_)) == answers
 }
 
 test "a certain crash comes to each device each day, whatever there is to save" (

@@ -1,3 +1,4 @@
+import /src/schedule { EarlyRule }
 import /src/stamp { Stamp }
 import ./audit { Rule }
 import ./network { Percent }
@@ -116,7 +117,12 @@ test "every rule holds, whatever happens" (
   loss: Percent,
   repeats: Percent,
 ) {
-  var world = World(3, Settings { seed, factors, faults: Faults { loss, repeats, max_delay: 3h } })
+  var world = World(3, Settings {
+    seed,
+    factors: Factors { ..factors, early: each(EarlyRule.all) },
+    faults: Faults { loss, repeats, max_delay: 3h },
+  })
+
   for step in steps {
     world.take_step(step)
     _ = world.inspect()

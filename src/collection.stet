@@ -1,5 +1,5 @@
 // All the answers that one device holds, listed both by the device that gave them and by card.
-import ./history { Answer, History }
+import ./history { Answer, History, Row }
 import ./schedule { Factors }
 import ./stamp { DeviceId, Stamp }
 
@@ -122,6 +122,26 @@ pub proof fn same_answers_give_same_due_dates(a: Collection, b: Collection, card
   require every answer: Answer { a.holds(answer) == b.holds(answer) }
 
   claim a.due(card) == b.due(card)
+
+  if a.by_card.get(card) is some(first) and b.by_card.get(card) is some(second) {
+    history.arrival_order_is_ignored(first, second)
+  }
+}
+
+// Returns a card's history, which has no rows if it has never been answered.
+pub fn Collection.rows(self, card: Str) -> List<Row> {
+  claim if @by_card.get(card) is some(past) { result == past.rows() } else { result.is_empty() }
+  claim result.last()?.due == @due(card)
+
+  past = @by_card.get(card) else return []
+  past.rows()
+}
+
+pub proof fn same_answers_give_same_histories(a: Collection, b: Collection, card: Text) {
+  require a.factors == b.factors
+  require every answer: Answer { a.holds(answer) == b.holds(answer) }
+
+  claim a.rows(card) == b.rows(card)
 
   if a.by_card.get(card) is some(first) and b.by_card.get(card) is some(second) {
     history.arrival_order_is_ignored(first, second)

@@ -33,6 +33,12 @@ test "each card is scheduled by its own answers, from every device" {
   expect collection.latest == second.stamp
 }
 
+test "a card's history has its own answers, in timestamp order" {
+  collection = collection_of([elsewhere, first, second])
+  expect collection.rows("gato").map(row => row.answer) == [first, elsewhere]
+  expect collection.rows("pez").is_empty()
+}
+
 test "a repeat doesn't count again" {
   expect collection_of([first, first, second, first]) == collection_of([first, second])
 }

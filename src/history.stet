@@ -97,12 +97,63 @@ pub fn History.due(self) -> Moment? {
   last.review.answered_at + Duration.from_seconds(@waits[@waits.size - 1])
 }
 
+// One answer, and what it did to the card's schedule.
+pub data Row {
+  answer: Answer,
+  // An early answer's gap, as a percentage of the wait before it. It's none for full credit.
+  early_percent: Int?,
+  wait: Wait,
+  due: Moment,
+}
+
+// The row for the last of these answers.
+pub spec fn last_row(answers: [Answer], factors: Factors) -> Row {
+  require not answers.is_empty()
+
+  answer = answers[answers.size - 1]
+  before = wait_after(answers[..answers.size - 1], factors)
+  gap = last_gap(answers) else before
+  is_early = factors.early is :earned and answer.review.grade is :right and gap < before
+  wait = wait_after(answers, factors)
+  Row {
+    answer,
+    early_percent: if is_early { (100 * gap).floor_div(before) } else { none },
+    wait,
+    due: answer.review.answered_at + Duration.from_seconds(wait),
+  }
+}
+
+fn History.row(self, index: Size) -> Row {
+  proved require index < @answers.size
+
+  claim result == last_row(@answers[..index + 1], @factors)
+
+  answer = @answers[index]
+  before = if index == 0 { schedule.new_card_wait } else { @waits[index - 1] }
+  early_gap = @factors.early_gap(before, answer.review.grade, gap_at(@answers, index))
+  Row {
+    answer,
+    early_percent: early_gap.map(gap => 100 * gap / before),
+    wait: @waits[index],
+    due: answer.review.answered_at + Duration.from_seconds(@waits[index]),
+  }
+}
+
+pub fn History.rows(self) -> List<Row> {
+  claim result.size == @answers.size
+  claim every i, row in result { row == last_row(@answers[..i + 1], @factors) }
+  claim result.last()?.due == @due()
+
+  List.filled_by(@answers.size, i => @row(i))
+}
+
 pub proof fn arrival_order_is_ignored(a: History, b: History) {
   require a.factors == b.factors
   require every answer in a.answers { b.answers.has(answer) }
   require every answer in b.answers { a.answers.has(answer) }
 
   claim a.due() == b.due()
+  claim a.rows() == b.rows()
 
   same_members_sorted(a.answers, b.answers, (x, y) => x.stamp.is_before(y.stamp))
 }

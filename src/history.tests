@@ -67,6 +67,17 @@ test "a gap goes by the devices' own clocks, and not by the timestamps" {
   expect history_of([answer_on(0, 0, :right), dragged], :earned).due() == day(4)
 }
 
+test "each row has an answer's credit, and the wait and due date that it left" {
+  answers = [answer_on(0, 0, :right), answer_on(1, 0, :right), answer_on(3, 0, :right)]
+  expect history_of(answers, :earned).rows() == [
+    Row { answer: answers[0], early_percent: none, wait: 2 * 86_400, due: day(2) },
+    Row { answer: answers[1], early_percent: 50, wait: 3 * 86_400, due: day(4) },
+    Row { answer: answers[2], early_percent: 66, wait: 5 * 86_400, due: day(8) },
+  ]
+
+  expect history_of(answers, :full).rows().all(row => row.early_percent is none)
+}
+
 test "any order of arrival gives the same history" (
   grades: List<Grade>,
   seed: Int,
@@ -78,4 +89,5 @@ test "any order of arrival gives the same history" (
   rng.shuffle(edit shuffled)
   expect history_of(shuffled, early).answers == on_time
   expect history_of(shuffled, early).due() == history_of(on_time, early).due()
+  expect history_of(shuffled, early).rows() == history_of(on_time, early).rows()
 }

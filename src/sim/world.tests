@@ -126,9 +126,20 @@ test "every rule holds, whatever happens" (
   for step in steps {
     world.take_step(step)
     _ = world.inspect()
+    for id in 0..3 {
+      running = world.device(id) else continue
+      for card in Card.all {
+        expect running.collection.rows(card.name).last()?.due == running.collection.due(card.name)
+      }
+    }
   }
 
   views = world.settle()
+  for card in Card.all {
+    histories = [0, 1, 2].map(id => world.device(id)?.collection.rows(card.name))
+    expect histories[0] == histories[1] == histories[2]
+  }
+
   expect world.audit.violations.keys() == []
   for event in Observer.all {
     if event is :answered(answer) {

@@ -115,11 +115,14 @@ fn run(options: Options, names: [Text], story: Story) -> u8 {
     simulated.settle()
   }
 
+  first = simulated.device(0) else panic("the last sync restarts every device")
   violations = simulated.audit.violations.keys()
   if options.detail is not :totals { Console.print("") }
   Console.print("Due dates after a last sync, with the number of answers counted:")
   Console.print(report.due_table(names, views.map(view => some(view))))
-  Console.print("{reporter.totals_text()}\n")
+  Console.print(reporter.totals_text())
+  if options.early is :earned { Console.print(report.early_total_text(first.collection)) }
+  Console.print("")
   Console.print(report.verdict(names, violations))
   if violations.is_empty() { 0 } else { 1 }
 }

@@ -396,3 +396,30 @@ test "--early sets what an early right answer earns, and is full unless it's giv
     expect play_script(text, "--early full") == play_script(text)
   })
 }
+
+test "the total of early answers keeps its words, and is only there under earned" with scenarios {
+  (steps, counts) = each(("", "0 of 0"), ("answer a right gato\nanswer a wrong gato", "0 of 1"))
+  with_tool(() => {
+    expect play_script("devices a b\n{steps}", "--early earned").stdout
+      .contains("\nCrashes:  0\nEarly:    {counts} right answers\n\nok ")
+    expect not play_script("devices a b\n{steps}").stdout.contains("Early:")
+  })
+}
+
+test "the total of early answers counts one that survived a crash, and each just once"
+    with scenarios {
+  text = """
+    devices a b c
+    answer a right pez
+    answer b right gato
+    kill b while saving
+    answer b right gato
+    answer b right gato
+    """
+
+  with_tool(() => {
+    output = play_script(text, "--early earned").stdout
+    expect output.contains("\nAnswers:  2 saved, 1 interrupted by a crash\n")
+    expect output.contains("\nEarly:    1 of 3 right answers\n")
+  })
+}

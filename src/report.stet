@@ -2,6 +2,7 @@
 import printf
 import time
 import unicode
+import ./collection { Collection }
 import ./device { Message }
 import ./history { Answer, Review }
 import ./sim/audit { Rule, View, Violation }
@@ -125,6 +126,18 @@ pub fn Reporter.totals_text(self) -> Text {
     Messages: {totals.sent} sent, {totals.lost} lost, {totals.repeated} repeated, {totals.missed} missed
     Crashes:  {totals.crashes}
     """
+}
+
+// The line that the totals gain under `--early earned`.
+pub fn early_total_text(held: Collection) -> Text {
+  var early = 0, right = 0
+  for _, past in held.by_card {
+    rows = past.rows()
+    early += rows.count(row => row.early_percent is not none)
+    right += rows.count(row => row.answer.review.grade is :right)
+  }
+
+  "Early:    {early} of {right} right answers"
 }
 
 // Has a row for each card and a column for each device. A device that's down has no view.

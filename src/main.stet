@@ -8,6 +8,7 @@ import ./script { Script }
 import ./sim/learner { Plan }
 import ./sim/network { Faults, Percent, Span }
 import ./sim/world { Observer, Settings, World }
+import ./stamp { DeviceId }
 
 // The journal's claims would say little if other code could write its file.
 claim never uses Storage.write_from except [Journal.append]
@@ -93,8 +94,15 @@ fn follow(edit simulated: World, written: Script) {
         Console.print("Due dates at {report.date_and_time(simulated.now)}:")
         Console.print(report.due_table(written.names, simulated.inspect()))
       }
+      :history(id, card) => print_history(simulated, written.names, id, card)
     }
   }
+}
+
+// Unlike `show`, this only reads the world and doesn't audit it, so it can't change a run.
+fn print_history(simulated: World, names: [Text], id: DeviceId, card: Str) {
+  rows = simulated.device(id)?.collection.rows(card)
+  Console.print(report.history_table(names, id, card, rows))
 }
 
 // Acts out the story in a new world, settles it and prints the report. Returns the exit code.

@@ -162,8 +162,9 @@ test "the trace tells of a crash in the middle of a merge" with scenarios {
 }
 
 test "a script's control characters don't reach the terminal" with scenarios {
+  text = "\u{feff}devices a\u{1b}\nanswer a\u{1b} right \u{1b}\nhistory a\u{1b} \u{1b}"
   with_tool(() => {
-    result = play_script("\u{feff}devices a\u{1b}\nanswer a\u{1b} right \u{1b}", "--detail events")
+    result = play_script(text, "--detail events")
     expect result.exit_code == 0 and not result.stdout.contains("\u{1b}")
   })
 }
@@ -421,5 +422,99 @@ test "the total of early answers counts one that survived a crash, and each just
     output = play_script(text, "--early earned").stdout
     expect output.contains("\nAnswers:  2 saved, 1 interrupted by a crash\n")
     expect output.contains("\nEarly:    1 of 3 right answers\n")
+  })
+}
+
+// ---- A card's history
+
+// Like play_script, but it leaves the factors to the options.
+fn play_with(text: Str, options: Str) -> CommandResult {
+  write_file("script", text)
+  run_command("play script {options} --loss 0 --repeats 0 --delay 0s")
+}
+
+// The result of a run that prints this, and then finds that every rule held.
+fn sound_run(printed: Str) -> CommandResult {
+  CommandResult {
+    stdout: printed + "\n\n" + """
+      ok      devices that hold the same answers show the same due dates
+      ok      no saved answer is lost, and each reaches every device
+      ok      no answer counts twice
+      ok      each answer is stamped after all that its device had seen
+      ok      each due date follows from the card's answers in timestamp order
+
+      """,
+  }
+}
+
+test "a history shows a late answer making a later one early, or stopping it being early"
+    with scenarios {
+  text = """
+    devices phone laptop
+    offline phone
+    answer laptop right gato
+    answer laptop right perro
+    wait 6h
+    answer phone wrong perro
+    wait 18h
+    answer laptop right perro
+    wait 18h
+    answer phone wrong gato
+    wait 6h
+    answer laptop right gato
+    history laptop gato
+    history laptop perro
+    online phone
+    wait 1h
+    history laptop gato
+    history laptop perro
+    """
+
+  with_tool(() => {
+    result = play_with(text, "--right 2 --wrong 0.25 --early earned")
+    expect result == sound_run("""
+      History of "gato" on laptop:
+      answered             device  grade  credit  wait         due
+      2027-01-01 00:00:00  laptop  right  full    2d 00:00:00  2027-01-03 00:00:00
+      2027-01-03 00:00:00  laptop  right  full    4d 00:00:00  2027-01-07 00:00:00
+
+      History of "perro" on laptop:
+      answered             device  grade  credit  wait         due
+      2027-01-01 00:00:00  laptop  right  full    2d 00:00:00  2027-01-03 00:00:00
+      2027-01-02 00:00:00  laptop  right  50%     3d 00:00:00  2027-01-05 00:00:00
+
+      History of "gato" on laptop:
+      answered             device  grade  credit  wait         due
+      2027-01-01 00:00:00  laptop  right  full    2d 00:00:00  2027-01-03 00:00:00
+      2027-01-02 18:00:00  phone   wrong  full    0d 12:00:00  2027-01-03 06:00:00
+      2027-01-03 00:00:00  laptop  right  50%     0d 18:00:00  2027-01-03 18:00:00
+
+      History of "perro" on laptop:
+      answered             device  grade  credit  wait         due
+      2027-01-01 00:00:00  laptop  right  full    2d 00:00:00  2027-01-03 00:00:00
+      2027-01-01 06:00:00  phone   wrong  full    0d 12:00:00  2027-01-01 18:00:00
+      2027-01-02 00:00:00  laptop  right  full    1d 00:00:00  2027-01-03 00:00:00
+
+      Due dates after a last sync, with the number of answers counted:
+      card   phone                    laptop
+      gato   2027-01-03 18:00:00 (3)  2027-01-03 18:00:00 (3)
+      perro  2027-01-03 00:00:00 (3)  2027-01-03 00:00:00 (3)
+
+      Answers:  6 saved, 0 interrupted by a crash
+      Merges:   6 made, 4 of them late, 6 repeats ignored
+      Messages: 55 sent, 0 lost, 0 repeated, 48 missed
+      Crashes:  0
+      Early:    1 of 4 right answers
+      """)
+  })
+}
+
+test "a history step with no card is a bad script" with scenarios {
+  text = "devices phone\nanswer phone right gato\nhistory phone gato\nhistory phone\n"
+  with_tool(() => {
+    expect play_script(text, "--early earned") == CommandResult {
+      exit_code: 2,
+      stderr: "vocab-merge: line 4: expected `history`, a device and a card\n",
+    }
   })
 }

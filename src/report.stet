@@ -1,10 +1,12 @@
-// Puts a run into words: a line for each event, the totals, the due dates and the verdict.
+// Puts a run into words: a line for each event, the totals, the due dates, a card's history
+// and the verdict.
 import printf
 import time
 import unicode
 import ./collection { Collection }
 import ./device { Message }
-import ./history { Answer, Review }
+import ./history { Answer, Review, Row }
+import ./schedule { Wait }
 import ./sim/audit { Rule, View, Violation }
 import ./sim/world { Event, Observer }
 import ./stamp { DeviceId }
@@ -157,6 +159,32 @@ fn due_cell(view: View?, card: Str) -> Text {
   shown = cards.get(card) else return "new"
   due = shown.due else return "new"
   "{date_and_time(due)} ({shown.answers.size})"
+}
+
+// Has a line for each of the card's answers. A device that's down has no rows to give.
+pub fn history_table(names: [Text], id: DeviceId, card: Str, rows: List<Row>?) -> Text {
+  title = printf.replace_control_chars("History of \"{card}\" on {names[id]}:")
+  held = rows else return "{title}\ndown\n"
+  if held.is_empty() { return "{title}\nnew\n" }
+
+  var cells: List<List<Text>> = [["answered", "device", "grade", "credit", "wait", "due"]]
+  for row in held {
+    cells.push([
+      date_and_time(row.answer.review.answered_at),
+      names[row.answer.stamp.device],
+      row.answer.review.grade.name,
+      if row.early_percent is some(percent) { "{percent}%" } else { "full" },
+      wait_text(row.wait),
+      date_and_time(row.due),
+    ])
+  }
+
+  "{title}\n{unicode.format_table(cells, [])}"
+}
+
+fn wait_text(wait: Wait) -> Text {
+  (days, hours, minutes, seconds) = (wait / 86_400, wait / 3600 % 24, wait / 60 % 60, wait % 60)
+  "{days}d {hours.zero_pad(2)}:{minutes.zero_pad(2)}:{seconds.zero_pad(2)}"
 }
 
 // Has a line for each rule, which names the first place that it was broken.

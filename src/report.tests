@@ -14,3 +14,10 @@ test "the verdict says where a rule was broken" {
   expect lines.lines().filter(line => not line.starts_with("ok "))
     == [`BROKEN  no answer counts twice: "pez" on laptop`]
 }
+
+test wait_text {
+  60            => "0d 00:01:00"
+  86_399        => "0d 23:59:59"
+  86_400        => "1d 00:00:00"
+  3_153_600_000 => "36500d 00:00:00"
+}

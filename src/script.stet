@@ -14,6 +14,7 @@ pub type Step =
   | crash_while_saving(DeviceId, Crash)
   | restart(DeviceId)
   | show
+  | history(DeviceId, card: Text)
 
 // A step's DeviceId is a position in `names`.
 pub type Script { pub readonly names: List<Text>, pub readonly steps: List<Step> }
@@ -24,6 +25,7 @@ pub table Problem | message: LogLine {
   unknown_device  | "no device has that name"
   unknown_step    | "expected a step, such as `answer phone right gato`, `wait 2d` or `show`"
   bad_answer      | "expected `answer`, a device, `right` or `wrong`, and a card"
+  bad_history     | "expected `history`, a device and a card"
   bad_wait        | "expected a length of time, such as 90m or 2d"
   bad_clock       | "expected a time from -100y to 100y, such as 3h or -2d"
   too_long        | "the waits add up to more than 100y"
@@ -84,6 +86,8 @@ fn parse_step(words: [Str], names: [Text]) -> Step {
     ["cut-power", name, "while", "saving"] => :crash_while_saving(find(name, names), :power_cut)
     ["restart", name] => :restart(find(name, names))
     ["show"] => :show
+    ["history", name, _, ..] => :history(find(name, names), words[2..].join(" "))
+    ["history", ..] => fail Problem.bad_history
     else => fail Problem.unknown_step
   }
 }

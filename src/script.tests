@@ -15,6 +15,7 @@ test "each kind of step is read, and comments and blank lines are skipped" {
     cut-power phone while saving
     restart laptop
     show
+    history laptop buenos   días
     """)
 
   expect script.names == ["phone", "laptop"]
@@ -31,6 +32,7 @@ test "each kind of step is read, and comments and blank lines are skipped" {
     :crash_while_saving(0, :power_cut),
     :restart(1),
     :show,
+    :history(1, "buenos días"),
   ]
 }
 
@@ -49,6 +51,9 @@ test mistake_in {
   "devices a\ndevices b"           => (2, :unknown_step)
   "devices a\nanswer a right"      => (2, :bad_answer)
   "devices a\nanswer a gato right" => (2, :bad_answer)
+  "devices a\nhistory"             => (2, :bad_history)
+  "devices a\nhistory a"           => (2, :bad_history)
+  "devices a\nhistory b gato"      => (2, :unknown_device)
   "devices a\nwait -1s"            => (2, :bad_wait)
   "devices a\nwait soon"           => (2, :bad_wait)
   "devices a\nclock a -101y"       => (2, :bad_clock)

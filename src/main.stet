@@ -23,6 +23,7 @@ data Options {
   delay: Span = 2h,          // delay each message by up to this long
   seed: Int = 1,             // the same seed and options give the same run
   detail: Detail = :totals,  // how much to print as the run goes
+  history: Text?,            // print the first device's history of this card at the end
   command: Command,
 }
 
@@ -45,7 +46,7 @@ data Simulate {
 }
 
 Options is cli.Cli {
-  early as "--early", detail as "--detail", command as "COMMAND"
+  early as "--early", detail as "--detail", history as "--history CARD", command as "COMMAND"
 }
 
 Simulate is cli.Cli
@@ -128,6 +129,7 @@ fn run(options: Options, names: [Text], story: Story) -> u8 {
   if options.detail is not :totals { Console.print("") }
   Console.print("Due dates after a last sync, with the number of answers counted:")
   Console.print(report.due_table(names, views.map(view => some(view))))
+  if options.history is some(card) { print_history(simulated, names, 0, card) }
   Console.print(reporter.totals_text())
   if options.early is :earned { Console.print(report.early_total_text(first.collection)) }
   Console.print("")

@@ -518,3 +518,256 @@ test "a history step with no card is a bad script" with scenarios {
     }
   })
 }
+
+test "answers that were given apart earn only what their gaps do" with scenarios {
+  text = """
+    devices phone laptop tablet
+    offline phone
+    offline laptop
+    offline tablet
+    answer phone right buenos días
+    answer tablet right buenos días
+    wait 6h
+    answer laptop right buenos días
+    """
+
+  with_tool(() => {
+    result = play_with(text, "--early earned --history 'buenos días'")
+    expect result == sound_run("""
+      Due dates after a last sync, with the number of answers counted:
+      card         phone                    laptop                   tablet
+      buenos días  2027-01-04 03:00:00 (3)  2027-01-04 03:00:00 (3)  2027-01-04 03:00:00 (3)
+
+      History of "buenos días" on phone:
+      answered             device  grade  credit  wait         due
+      2027-01-01 00:00:00  phone   right  full    2d 12:00:00  2027-01-03 12:00:00
+      2027-01-01 00:00:00  tablet  right  0%      2d 12:00:00  2027-01-03 12:00:00
+      2027-01-01 06:00:00  laptop  right  10%     2d 21:00:00  2027-01-04 03:00:00
+
+      Answers:  3 saved, 0 interrupted by a crash
+      Merges:   6 made, 4 of them late, 1 repeats ignored
+      Messages: 9 sent, 0 lost, 0 repeated, 0 missed
+      Crashes:  0
+      Early:    2 of 3 right answers
+      """)
+  })
+}
+
+test "by default, each of those answers has full credit" with scenarios {
+  text = """
+    devices phone laptop tablet
+    offline phone
+    offline laptop
+    offline tablet
+    answer phone right buenos días
+    answer tablet right buenos días
+    wait 6h
+    answer laptop right buenos días
+    """
+
+  with_tool(() => {
+    result = play_with(text, "--history 'buenos días'")
+    expect result == sound_run("""
+      Due dates after a last sync, with the number of answers counted:
+      card         phone                    laptop                   tablet
+      buenos días  2027-01-16 21:00:00 (3)  2027-01-16 21:00:00 (3)  2027-01-16 21:00:00 (3)
+
+      History of "buenos días" on phone:
+      answered             device  grade  credit  wait          due
+      2027-01-01 00:00:00  phone   right  full    2d 12:00:00   2027-01-03 12:00:00
+      2027-01-01 00:00:00  tablet  right  full    6d 06:00:00   2027-01-07 06:00:00
+      2027-01-01 06:00:00  laptop  right  full    15d 15:00:00  2027-01-16 21:00:00
+
+      Answers:  3 saved, 0 interrupted by a crash
+      Merges:   6 made, 4 of them late, 1 repeats ignored
+      Messages: 9 sent, 0 lost, 0 repeated, 0 missed
+      Crashes:  0
+      """)
+  })
+}
+
+test "a history shows how gaps, credits and waits are rounded" with scenarios {
+  text = """
+    devices phone
+    answer phone right gato
+    wait 86486s
+    answer phone right gato
+    wait 86574s
+    answer phone right gato
+    wait 1s
+    answer phone right gato
+    wait 30d
+    answer phone right gato
+    answer phone wrong gato
+    wait 45s
+    answer phone right gato
+    """
+
+  with_tool(() => {
+    result = play_with(text, "--right 1.001 --wrong 0 --early earned --history gato")
+    expect result == sound_run("""
+      Due dates after a last sync, with the number of answers counted:
+      card  phone
+      gato  2027-02-02 00:06:07 (7)
+
+      History of "gato" on phone:
+      answered             device  grade  credit  wait         due
+      2027-01-01 00:00:00  phone   right  full    1d 00:01:27  2027-01-02 00:01:27
+      2027-01-02 00:01:26  phone   right  99%     1d 00:02:54  2027-01-03 00:04:20
+      2027-01-03 00:04:20  phone   right  full    1d 00:04:21  2027-01-04 00:08:41
+      2027-01-03 00:04:21  phone   right  0%      1d 00:04:22  2027-01-04 00:08:43
+      2027-02-02 00:04:21  phone   right  full    1d 00:05:49  2027-02-03 00:10:10
+      2027-02-02 00:04:21  phone   wrong  full    0d 00:01:00  2027-02-02 00:05:21
+      2027-02-02 00:05:06  phone   right  75%     0d 00:01:01  2027-02-02 00:06:07
+
+      Answers:  7 saved, 0 interrupted by a crash
+      Merges:   0 made, 0 of them late, 0 repeats ignored
+      Messages: 0 sent, 0 lost, 0 repeated, 0 missed
+      Crashes:  0
+      Early:    3 of 6 right answers
+      """)
+  })
+}
+
+test "a history shows how wrong clocks distort gaps" with scenarios {
+  text = """
+    devices phone laptop
+    answer laptop right gato
+    wait 1d
+    clock phone -2d
+    answer phone right gato
+    wait 1h
+    clock phone 365d
+    answer phone right gato
+    wait 23h
+    answer laptop right gato
+    wait 1d
+    answer laptop right gato
+    wait 5d
+    answer laptop right gato
+    """
+
+  with_tool(() => {
+    result = play_with(text, "--right 2 --early earned --history gato")
+    expect result == sound_run("""
+      Due dates after a last sync, with the number of answers counted:
+      card  phone                    laptop
+      gato  2027-01-19 00:00:00 (6)  2027-01-19 00:00:00 (6)
+
+      History of "gato" on phone:
+      answered             device  grade  credit  wait          due
+      2027-01-01 00:00:00  laptop  right  full    2d 00:00:00   2027-01-03 00:00:00
+      2026-12-31 00:00:00  phone   right  0%      2d 00:00:00   2027-01-02 00:00:00
+      2028-01-02 01:00:00  phone   right  full    4d 00:00:00   2028-01-06 01:00:00
+      2027-01-03 00:00:00  laptop  right  0%      4d 00:00:00   2027-01-07 00:00:00
+      2027-01-04 00:00:00  laptop  right  25%     5d 00:00:00   2027-01-09 00:00:00
+      2027-01-09 00:00:00  laptop  right  full    10d 00:00:00  2027-01-19 00:00:00
+
+      Answers:  6 saved, 0 interrupted by a crash
+      Merges:   6 made, 0 of them late, 5 repeats ignored
+      Messages: 401 sent, 0 lost, 0 repeated, 0 missed
+      Crashes:  0
+      Early:    3 of 6 right answers
+      """)
+  })
+}
+
+test "a history tells apart a device that's down and a card that's new" with scenarios {
+  text = """
+    devices phone laptop
+    offline laptop
+    answer phone right gato
+    wait 1d
+    answer phone right gato
+    cut-power phone
+    history phone gato
+    history laptop gato
+    restart phone
+    history phone gato
+    show
+    """
+
+  with_tool(() => {
+    result = play_with(text, "--early earned --history perro")
+    expect result == sound_run("""
+      History of "gato" on phone:
+      down
+
+      History of "gato" on laptop:
+      new
+
+      History of "gato" on phone:
+      answered             device  grade  credit  wait         due
+      2027-01-01 00:00:00  phone   right  full    2d 12:00:00  2027-01-03 12:00:00
+      2027-01-02 00:00:00  phone   right  40%     4d 00:00:00  2027-01-06 00:00:00
+
+      Due dates at 2027-01-02 00:00:00:
+      card  phone                    laptop
+      gato  2027-01-06 00:00:00 (2)  new
+
+      Due dates after a last sync, with the number of answers counted:
+      card  phone                    laptop
+      gato  2027-01-06 00:00:00 (2)  2027-01-06 00:00:00 (2)
+
+      History of "perro" on phone:
+      new
+
+      Answers:  2 saved, 0 interrupted by a crash
+      Merges:   2 made, 0 of them late, 0 repeats ignored
+      Messages: 27 sent, 0 lost, 0 repeated, 24 missed
+      Crashes:  1
+      Early:    1 of 2 right answers
+      """)
+  })
+}
+
+test "a made-up run can end with a history" with scenarios {
+  with_tool(() => {
+    result = run_command(
+      "simulate --devices 1 --days 10 --cards 2 --crashes 0 --skew 0s --early earned --history word-1"
+    )
+    expect result == sound_run("""
+      Due dates after a last sync, with the number of answers counted:
+      card    phone
+      word-1  2027-01-12 04:52:30 (6)
+      word-2  2027-01-15 20:30:00 (4)
+
+      History of "word-1" on phone:
+      answered             device  grade  credit  wait         due
+      2027-01-01 11:00:05  phone   wrong  full    0d 12:00:00  2027-01-01 23:00:05
+      2027-01-03 02:00:00  phone   wrong  full    0d 06:00:00  2027-01-03 08:00:00
+      2027-01-03 09:00:00  phone   right  full    0d 15:00:00  2027-01-04 00:00:00
+      2027-01-04 04:00:00  phone   right  full    1d 13:30:00  2027-01-05 17:30:00
+      2027-01-06 08:00:00  phone   right  full    3d 21:45:00  2027-01-10 05:45:00
+      2027-01-10 06:00:00  phone   wrong  full    1d 22:52:30  2027-01-12 04:52:30
+
+      Answers:  10 saved, 0 interrupted by a crash
+      Merges:   0 made, 0 of them late, 0 repeats ignored
+      Messages: 0 sent, 0 lost, 0 repeated, 0 missed
+      Crashes:  0
+      Early:    0 of 6 right answers
+      """)
+  })
+}
+
+// Returns a report without its histories, each of which ends with an empty line.
+fn without_histories(output: Str) -> Text {
+  (before, some(rest)) = output.cut_text("History of ") else return output
+  before + without_histories(rest.cut_text("\n\n").1 else panic("an empty line follows"))
+}
+
+test "asking for a history changes nothing in a run" (seed: Int) with scenarios {
+  steps = ["answer a right gato", "kill b while saving", "wait 5h", "restart b", "wait 5h", "show"]
+  options = "--seed {seed} --early {each(EarlyRule.all)} --detail messages"
+  with_tool(() => {
+    write_file("plain", "devices a b\n" + steps.join("\n"))
+    write_file("asking", "devices a b\n" + steps.join("\nhistory a gato\nhistory b gato\n"))
+    asked = run_command("play asking {options} --history gato").stdout
+    expect asked.count("History of ") == 11
+    expect without_histories(asked) == run_command("play plain {options}").stdout
+
+    made_up = "--days 2 {options}"
+    expect without_histories(simulated_output("{made_up} --history word-01"))
+      == simulated_output(made_up)
+  })
+}

@@ -7,7 +7,10 @@ run() {
 }
 
 for seed in $(seq 200); do
-  run simulate --seed "$seed" --devices 4 --cards 5 --recall 40 --crashes 100 --loss 40 --delay 2d
+  for early in full earned; do
+    run simulate --seed "$seed" --devices 4 --cards 5 --recall 40 --crashes 100 --loss 40 \
+      --delay 2d --early "$early"
+  done
 done
 
 # Two years of a serious learner.
@@ -22,3 +25,9 @@ run simulate --days 730 --devices 5 --cards 5000 --sitting 50 --crashes 2
 } > script
 run play script
 grep -q '^gato .*(10000) .*(10000)$' out
+
+# Each right answer but the first comes a minute after a wrong one. It earns 90 seconds, so the
+# wait that's then halved never falls to a minute, and they're all early.
+run play script --early earned --history gato
+grep -q '^Early: *4999 of 5000 right answers$' out
+test "$(grep -c '^2027-' out)" -eq 10000

@@ -66,10 +66,13 @@ pub fn Factors.next_wait(self, wait: Wait, grade: Grade, gap: Gap?) -> Wait {
   claim if is_early { (result - wait - 1) * 1000 < seconds * (@right.units - 1000) }
 
   match grade {
-    :right => {
-      credited = @early_gap(wait, grade, gap) else wait
-      added = (i128(credited) * (@right.units - units_in_one) + units_in_one - 1) / units_in_one
+    :right if @early_gap(wait, grade, gap) is some(waited) => {
+      added = (i128(waited) * (@right.units - units_in_one) + units_in_one - 1) / units_in_one
       Wait(min(wait + added, longest_wait))
+    }
+    :right => {
+      longer = (i128(wait) * @right.units + units_in_one - 1) / units_in_one
+      Wait(min(longer, longest_wait))
     }
     :wrong => max(wait * @wrong.units / units_in_one, shortest_wait)
   }

@@ -10,6 +10,7 @@ runs them on a simulated network, which loses, delays and repeats messages while
     tmp/main simulate                             # 3 devices, 30 made-up days
     tmp/main simulate --right 2 --wrong 0.25 --devices 5 --loss 60 --skew 3d --seed 7
     tmp/main simulate --days 4 --cards 2 --detail events
+    tmp/main simulate --offline 90 --early earned --history word-01
     tmp/main play examples/late-answer.txt --right 2 --wrong 0.5
     tmp/main simulate --help                      # every option
 
@@ -37,13 +38,40 @@ A script for `play` has one step on each line, and `#` begins a comment line. On
 | `kill phone while saving`, `cut-power phone while saving` | Crashes it in the middle of its next save or restart |
 | `restart phone` | Starts it again from its disk, if it's down |
 | `show` | Prints each device's due dates |
+| `history phone buenos días` | Prints what that device holds for the card now, or `down` or `new` |
+
+## Early answers
+
+Devices that are apart each ask for the same card. By default (`--early full`), every right answer
+multiplies the wait in full, so three on one morning count as much as three that were weeks apart.
+Choose `--early earned` if your devices are often offline, or your cards run further ahead than you
+can remember them. Then a right answer that comes before the wait is over adds only
+(right factor − 1) × its *gap*, which is the time since the card's previous answer. A card's first
+answer, a wrong one and a right one that isn't early still count in full. The totals say how many
+right answers were early.
+
+Wrong clocks distort gaps, since each time is what the answering device's own clock read. An answer
+on a slow clock can earn nothing, and one on a fast clock can count in full though it came early. The
+next answer's gap is then off the other way. So `earned` works best when your clocks roughly agree.
+
+To see why a card is due when it is, use the `history` step, or `--history CARD`, which prints the
+first device's history after the last sync:
+
+    History of "buenos días" on phone:
+    answered             device  grade  credit  wait         due
+    2027-01-01 00:00:00  phone   right  full    2d 12:00:00  2027-01-03 12:00:00
+    2027-01-01 06:00:00  laptop  right  10%     2d 21:00:00  2027-01-04 03:00:00
+
+The rows are in timestamp order, and `answered` is by the answering device's clock. An early answer's
+`credit` is its gap as a percentage of the wait before it. `wait` and `due` are what the answer left.
 
 ## How it works
 
 - **Order** (src/stamp.stet). Answers go by clock reading, then counter, then device.
 - **Due dates** (src/schedule.stet, src/history.stet). A card's wait starts at a day, and each answer
-  multiplies it by `--right` or `--wrong`, within a minute and 36,500 days. The card is due one wait
-  after its last answer, by the clock of the device that gave it.
+  multiplies it by `--right` or `--wrong`, within a minute and 36,500 days. Under `earned`, an early
+  one adds less. The card is due one wait after its last answer, by the clock of the device that
+  gave it.
 - **Sync** (src/collection.stet, src/device.stet). Each device numbers its own answers, and others
   take them only in that order. So a count for each device says just what's held. Two devices swap
   counts, and send each other what's missing, including answers that came from a third.
@@ -54,15 +82,21 @@ A script for `play` has one step on each line, and `#` begins a comment line. On
 
 ## What's proved
 
-- Two devices with the same factors that hold the same answers have the same due date for every
-  card, whatever their clocks say, whether timestamps tie, and in whatever order the answers came.
+- Two devices with the same factors and `--early` that hold the same answers have the same due date
+  and history for every card, whatever their clocks say, whether timestamps tie, and in whatever
+  order the answers came.
 - That due date is the one that comes from running through the card's answers in timestamp order,
   so a late answer takes its proper place.
 - Each answer that a device holds counts exactly once, and only for its own card.
 - A new answer is stamped after every answer that its device holds. The stamp has the device's clock
   reading, unless one of those answers has a later reading.
 - A right answer multiplies the wait by its factor and strictly lengthens it, and a wrong one
-  strictly shortens it by its own, until the wait reaches its longest or shortest.
+  strictly shortens it by its own, until the wait reaches its longest or shortest. The only exception
+  is an early answer under `earned`. That adds just what its gap earns, rounded up to a second and
+  up to the longest wait. It never shortens the wait, nor adds more than a full answer would.
+- A history has a row for each of the card's answers, in timestamp order, with the credit, wait and
+  due date that follow from the answers so far. Its last row has the due date that its device shows.
+  Printing the rows is only tested.
 - Giving an answer adds that answer and no other. A message adds only answers that were in it. A
   running device never drops one, and only reports that it couldn't save if its disk failed.
 - A device holds just the answers in its journal. It takes one in only after it has written that
@@ -92,6 +126,7 @@ A script for `play` has one step on each line, and `#` begins a comment line. On
 - That a device refuses a journal that has a gap, a repeat, or damage that no torn write explains.
 - That syncs go on being tried, so that every answer reaches every device once they can talk.
 - The simulator, scripts, options and report. Each option is tested to cause the fault that it names.
+- The total of early answers, and that asking for a history changes nothing in a run.
 
 ## What's checked as it runs
 

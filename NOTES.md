@@ -1,12 +1,17 @@
 # Notes
 
 ## Open questions about the spec
-None.
+- **May a wrong answer ever lengthen a wait?** Under `--overdue gap`, the ticket has a wrong answer's
+  factor multiply its gap. After a wait of 2.5 days and a gap of 30, that would leave 15 days, so
+  forgetting a card would put it off six times as long. SPEC.md and rule 6 say that a wrong answer
+  shortens the wait, and the ticket doesn't lift that. So the rule is kept: where wrong factor × gap
+  isn't shorter than the wait, the answer leaves one second less than the wait. Is that what you
+  want there, or should it shorten the wait by more, or be allowed to lengthen it?
 
 ## Rules that must always hold
-1. Devices that hold the same answers show me exactly the same due dates and histories, under either
-   `--early` setting, however the answers arrived, whatever their clocks say, and even if timestamps
-   tie.
+1. Devices that hold the same answers show me exactly the same due dates and histories, under any
+   `--early` and `--overdue` settings, however the answers arrived, whatever their clocks say, and
+   even if timestamps tie.
 2. Once a device has told me that an answer is saved, it's never lost, and it reaches all my devices
    when they can talk again.
 3. No answer counts twice, however often it's sent.
@@ -15,14 +20,18 @@ None.
 5. An answer that arrives late takes its proper place, and the card is due just when it would have
    been had the answer come on time.
 6. A right answer lengthens a card's wait by my factor and a wrong one shortens it by my other
-   factor. Neither ever does the opposite. The only exception is an early right answer under
-   `--early earned`, which never shortens the wait, nor adds more than its gap earns.
+   factor. Neither ever does the opposite. An early right answer under `--early earned` never
+   shortens the wait, nor adds more than its gap earns. Under `--overdue gap`, an overdue answer's
+   factor multiplies its gap, but a wrong one still shortens the wait.
 7. A history's last row has the due date that its device shows.
+8. An answer that isn't overdue changes the wait in the same way under either `--overdue` setting.
+9. From the same wait, an overdue answer never leaves a shorter one under `gap` than under `wait`.
 
 ## Other rules that a user would notice
-- The factors and `--early` are one setting for all the devices, fixed for a run, and aren't synced.
+- The factors, `--early` and `--overdue` are one setting for all the devices, fixed for a run, and
+  aren't synced.
 - A wait counts from what the answering device's own clock read, and not from the timestamp. So a
-  right answer on a clock that's a month behind can leave a card already overdue.
+  right answer on a clock that's a month behind can leave a card already due.
 - A clock that's far ahead is trusted. After one answer from a clock that's a year fast, timestamps
   share that reading for a year, and answers that were given apart go by their counters, not by time.
 - A disk that forgets what it synced is outside the rules. If a device is restored from a backup, and
@@ -32,6 +41,11 @@ None.
 - Under `earned`, a right answer is early if its gap is shorter than the wait before it. It adds
   (right factor − 1) × gap, rounded up to a second, up to the longest wait. A card's first answer is
   never early. An answer that arrives late can make a later one early, or stop it being early.
+- Under `gap`, an answer is overdue if its gap is longer than the wait before it, so one that ties
+  isn't, and nor is a card's first. An answer that arrives late can make a later one overdue, or stop
+  it being overdue.
+- An overdue answer's `credit` is its gap as a percentage of the wait before it, rounded down, even
+  where a limit decides the wait that it leaves. So one that's barely overdue shows `100%`.
 - The `Early:` total is only printed under `earned`. It counts the right answers that the first
   device holds after the last sync, so it includes one that survived the crash that interrupted it.
 - Asking for a history changes nothing in a run. `--history` takes its card exactly as it's spelled,

@@ -78,8 +78,9 @@ pub fn History.insert(edit self, answer: Answer) -> Size {
     // The waits before this answer are up to date.
     invariant every j, wait in @waits { wait == wait_after(@answers[..j + 1], @factors) }
 
-    // Only `earned` looks at gaps, and working them out slows a merge of many late answers.
-    gap = if @factors.early is :earned { gap_at(@answers, i) } else { none }
+    // Working out gaps slows a merge of many late answers, so it's left to the rules that use them.
+    uses_gaps = @factors.early is :earned or @factors.overdue is :gap
+    gap = if uses_gaps { gap_at(@answers, i) } else { none }
     previous = @waits.last() else schedule.new_card_wait
     @waits.push(@factors.next_wait(previous, @answers[i].review.grade, gap))
   }

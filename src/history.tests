@@ -1,5 +1,5 @@
 import random
-import ./schedule { EarlyRule }
+import ./schedule { EarlyRule, OverdueRule }
 
 const factors = Factors { right: 2, wrong: 0.5 }
 
@@ -13,11 +13,15 @@ fn answer_on(day_number: Int, device: Size, grade: Grade) -> Answer {
   }
 }
 
-fn history_of(answers: [Answer], early: EarlyRule = :full) -> History {
+fn history_of(
+  answers: [Answer],
+  early: EarlyRule = :full,
+  overdue: OverdueRule = :wait,
+) -> History {
   // A history is never given two answers with one stamp, since its collection turns repeats away.
   require Set.of(answers.map(answer => answer.stamp)).size == answers.size
 
-  var history = History(Factors { ..factors, early })
+  var history = History(Factors { ..factors, early, overdue })
   for answer in answers { _ = history.insert(answer) }
   history
 }
@@ -62,9 +66,28 @@ test "a late answer can stop a later one being early" {
   expect history.waits == [2 * 86_400, 86_400, 2 * 86_400]
 }
 
+test "a late answer can make a later one overdue" {
+  var history = history_of([answer_on(0, 0, :right), answer_on(2, 0, :right)], overdue: :gap)
+  expect history.waits == [2 * 86_400, 4 * 86_400]
+  _ = history.insert(answer_on(0, 1, :wrong))
+  expect history.waits == [2 * 86_400, 86_400, 4 * 86_400]
+}
+
+test "a late answer can stop a later one being overdue" {
+  var history = history_of([answer_on(0, 0, :right), answer_on(5, 0, :right)], overdue: :gap)
+  expect history.waits == [2 * 86_400, 10 * 86_400]
+  _ = history.insert(answer_on(2, 1, :right))
+  expect history.waits == [2 * 86_400, 4 * 86_400, 8 * 86_400]
+}
+
+test "a card's first answer is never overdue" {
+  expect history_of([answer_on(365, 0, :right)], overdue: :gap).due() == day(367)
+}
+
 test "a gap goes by the devices' own clocks, and not by the timestamps" {
   dragged = Answer { ..answer_on(365, 0, :right), review: answer_on(1, 0, :right).review }
   expect history_of([answer_on(0, 0, :right), dragged], :earned).due() == day(4)
+  expect history_of([answer_on(0, 0, :right), dragged], overdue: :gap).due() == day(5)
 }
 
 test "each row has an answer's credit, and the wait and due date that it left" {
@@ -82,12 +105,14 @@ test "any order of arrival gives the same history" (
   grades: List<Grade>,
   seed: Int,
   early: EarlyRule,
+  overdue: OverdueRule,
 ) {
   // Three devices answer at the same time each day.
   on_time = List.filled_by(grades.size, i => answer_on(i / 3, i % 3, grades[i]))
   var shuffled = copy on_time, rng = random.new(seed)
   rng.shuffle(edit shuffled)
-  expect history_of(shuffled, early).answers == on_time
-  expect history_of(shuffled, early).due() == history_of(on_time, early).due()
-  expect history_of(shuffled, early).rows() == history_of(on_time, early).rows()
+  merged = history_of(shuffled, early, overdue)
+  expect merged.answers == on_time
+  expect merged.due() == history_of(on_time, early, overdue).due()
+  expect merged.rows() == history_of(on_time, early, overdue).rows()
 }

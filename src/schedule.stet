@@ -11,7 +11,15 @@ pub type WrongFactor = Factor where 0 <= it < 1, "has to be at least 0 and less 
 // What a right answer counts for if it comes before the card's wait is over.
 pub type EarlyRule = full | earned
 
-pub data Factors { right: RightFactor, wrong: WrongFactor, early: EarlyRule = :full }
+// What an answer's factor multiplies if it comes after the card's wait is over.
+pub type OverdueRule = wait | gap
+
+pub data Factors {
+  right: RightFactor,
+  wrong: WrongFactor,
+  early: EarlyRule = :full,
+  overdue: OverdueRule = :wait,
+}
 
 // Waits are whole seconds.
 pub const shortest_wait = 60
@@ -30,7 +38,7 @@ pub fn gap_between(previous: Moment, answered_at: Moment) -> Gap {
   max((answered_at - previous).seconds(), 0)
 }
 
-// Returns the gap of an answer that's early, or none if the answer counts in full.
+// Returns the gap of an answer that's early, or none for any other.
 pub fn Factors.early_gap(self, wait: Wait, grade: Grade, gap: Gap?) -> Gap? {
   if @early is :earned and grade is :right and gap is some(seconds) and seconds < wait {
     seconds
@@ -39,41 +47,73 @@ pub fn Factors.early_gap(self, wait: Wait, grade: Grade, gap: Gap?) -> Gap? {
   }
 }
 
+// Returns the gap of an answer that's overdue, or none for any other.
+pub fn Factors.overdue_gap(self, wait: Wait, gap: Gap?) -> Gap? {
+  if @overdue is :gap and gap is some(seconds) and seconds > wait { seconds } else { none }
+}
+
 pub fn Factors.next_wait(self, wait: Wait, grade: Grade, gap: Gap?) -> Wait {
   spec seconds = gap else wait
   spec is_early = @early is :earned and grade is :right and seconds < wait
+  spec is_overdue = @overdue is :gap and seconds > wait
 
   claim never panics
 
-  // An early answer adds what its gap earns. Any other multiplies the wait by its factor, and
-  // rounds it away from what it was.
+  // An early answer adds what its gap earns, and an overdue one multiplies its gap by its factor.
+  // Any other multiplies the wait by its factor, and rounds it away from what it was.
   claim if is_early {
     result == min(wait + (seconds * (@right.units - 1000)).ceil_div(1000), longest_wait)
+  } else if is_overdue and grade is :right {
+    result == min((seconds * @right.units).ceil_div(1000), longest_wait)
+  } else if is_overdue {
+    result == max(min((seconds * @wrong.units).floor_div(1000), wait - 1), shortest_wait)
   } else if grade is :right {
     result == min((wait * @right.units).ceil_div(1000), longest_wait)
   } else {
     result == max((wait * @wrong.units).floor_div(1000), shortest_wait)
   }
 
-  // However close to 1 a factor is, rounding never cancels an answer or turns it around.
+  // Neither rounding nor a long gap ever cancels an answer or turns it around.
   claim if grade is :right and not is_early { result > wait or result == longest_wait }
   claim if grade is :wrong { result < wait or result == shortest_wait }
 
   // Answering early never costs any of the wait, and never gains more than answering on time.
-  claim if grade is :right { wait <= result <= (wait * @right.units).ceil_div(1000) }
+  claim if grade is :right { wait <= result }
+  claim if grade is :right and not is_overdue { result <= (wait * @right.units).ceil_div(1000) }
 
   // Nor does it gain a whole second more than its gap earns, so an instant repeat gains nothing.
   claim if is_early { (result - wait - 1) * 1000 < seconds * (@right.units - 1000) }
 
+  // A card that was just remembered after a long gap is trusted for longer than that gap.
+  claim if grade is :right and is_overdue { result > seconds or result == longest_wait }
+
+  counted: Size = @overdue_gap(wait, gap) else wait
   match grade {
     :right if @early_gap(wait, grade, gap) is some(waited) => {
       added = (i128(waited) * (@right.units - units_in_one) + units_in_one - 1) / units_in_one
       Wait(min(wait + added, longest_wait))
     }
     :right => {
-      longer = (i128(wait) * @right.units + units_in_one - 1) / units_in_one
+      longer = (i128(counted) * @right.units + units_in_one - 1) / units_in_one
       Wait(min(longer, longest_wait))
     }
-    :wrong => max(wait * @wrong.units / units_in_one, shortest_wait)
+    :wrong => {
+      // A share of a long gap can be more than the wait, but forgetting a card has to shorten that.
+      shorter = min(i128(counted) * @wrong.units / units_in_one, wait - 1)
+      Wait(max(shorter, shortest_wait))
+    }
   }
+}
+
+// Choosing `gap` only changes what an overdue answer leaves, and never makes that shorter.
+pub proof fn gap_only_adds_to_overdue_answers(
+  factors: Factors,
+  wait: Wait,
+  grade: Grade,
+  gap: Gap?,
+) {
+  spec by_wait = Factors { ..factors, overdue: :wait }.next_wait(wait, grade, gap)
+  spec by_gap = Factors { ..factors, overdue: :gap }.next_wait(wait, grade, gap)
+
+  claim if gap is some(seconds) and seconds > wait { by_gap >= by_wait } else { by_gap == by_wait }
 }

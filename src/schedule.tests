@@ -46,3 +46,35 @@ test "an early answer stops at the longest wait" {
   expect extreme.next_wait(60, :right, 1) == 3_153_600_000
   expect extreme.next_wait(longest_wait, :right, longest_wait - 1) == 3_153_600_000
 }
+
+const by_gap = Factors { ..usual, overdue: :gap }
+
+test "an overdue answer's factor multiplies its gap, with the usual rounding" {
+  factors = Factors { ..by_gap, early: each(EarlyRule.all) }
+  expect factors.next_wait(1000, :right, 1200) == 3000
+  expect factors.next_wait(1000, :wrong, 1200) == 600
+  expect factors.next_wait(1000, :right, 1001) == 2503
+  expect factors.next_wait(1000, :wrong, 1003) == 501
+}
+
+test "an answer that isn't overdue changes the wait as it does under the other rule" {
+  gap: Gap? = each(none, 0, 999, 1000)
+  expect by_gap.next_wait(1000, :right, gap) == 2500
+  expect by_gap.next_wait(1000, :wrong, gap) == 500
+  expect Factors { ..by_gap, early: :earned }.next_wait(1000, :right, 100) == 1150
+}
+
+test "a wrong answer shortens the wait, however overdue it is" {
+  expect by_gap.next_wait(1000, :wrong, 1997) == 998
+  expect by_gap.next_wait(1000, :wrong, each(1998, 2000, 2002, 1_000_000)) == 999
+  expect by_gap.next_wait(60, :wrong, 1_000_000) == 60
+}
+
+test "an overdue answer's wait stays between a minute and 36,500 days" {
+  gap: Gap = each(longest_wait + 1, 1 << 56)
+  extreme = Factors { ..by_gap, right: 9_000_000_000_000_000, wrong: 0 }
+  expect extreme.next_wait(each(60, longest_wait), :right, gap) == 3_153_600_000
+  expect extreme.next_wait(each(60, longest_wait), :wrong, gap) == 60
+  expect Factors { ..by_gap, wrong: 0.999 }.next_wait(longest_wait, :wrong, 1 << 56)
+    == 3_153_599_999
+}

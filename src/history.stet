@@ -100,14 +100,11 @@ pub fn History.due(self) -> Moment? {
   last.review.answered_at + Duration.from_seconds(@waits[@waits.size - 1])
 }
 
+// An early or overdue answer has its gap as a percentage of the wait before it.
+pub type Credit = full | early(Int) | overdue(Int)
+
 // One answer, and what it did to the card's schedule.
-pub data Row {
-  answer: Answer,
-  // An early answer's gap, as a percentage of the wait before it. It's none for full credit.
-  early_percent: Int?,
-  wait: Wait,
-  due: Moment,
-}
+pub data Row { answer: Answer, credit: Credit, wait: Wait, due: Moment }
 
 // The row for the last of these answers.
 pub spec fn last_row(answers: [Answer], factors: Factors) -> Row {
@@ -117,10 +114,12 @@ pub spec fn last_row(answers: [Answer], factors: Factors) -> Row {
   before = wait_after(answers[..answers.size - 1], factors)
   gap = last_gap(answers) else before
   is_early = factors.early is :earned and answer.review.grade is :right and gap < before
+  is_overdue = factors.overdue is :gap and gap > before
+  percent = (100 * gap).floor_div(before)
   wait = wait_after(answers, factors)
   Row {
     answer,
-    early_percent: if is_early { (100 * gap).floor_div(before) } else { none },
+    credit: if is_early { :early(percent) } else if is_overdue { :overdue(percent) } else { :full },
     wait,
     due: answer.review.answered_at + Duration.from_seconds(wait),
   }
@@ -133,10 +132,18 @@ fn History.row(self, index: Size) -> Row {
 
   answer = @answers[index]
   before = if index == 0 { schedule.new_card_wait } else { @waits[index - 1] }
-  early_gap = @factors.early_gap(before, answer.review.grade, gap_at(@answers, index))
+  gap = gap_at(@answers, index)
+  credit: Credit = if @factors.early_gap(before, answer.review.grade, gap) is some(seconds) {
+    :early(100 * seconds / before)
+  } else if @factors.overdue_gap(before, gap) is some(seconds) {
+    :overdue(100 * seconds / before)
+  } else {
+    :full
+  }
+
   Row {
     answer,
-    early_percent: early_gap.map(gap => 100 * gap / before),
+    credit,
     wait: @waits[index],
     due: answer.review.answered_at + Duration.from_seconds(@waits[index]),
   }

@@ -93,12 +93,32 @@ test "a gap goes by the devices' own clocks, and not by the timestamps" {
 test "each row has an answer's credit, and the wait and due date that it left" {
   answers = [answer_on(0, 0, :right), answer_on(1, 0, :right), answer_on(3, 0, :right)]
   expect history_of(answers, :earned).rows() == [
-    Row { answer: answers[0], early_percent: none, wait: 2 * 86_400, due: day(2) },
-    Row { answer: answers[1], early_percent: 50, wait: 3 * 86_400, due: day(4) },
-    Row { answer: answers[2], early_percent: 66, wait: 5 * 86_400, due: day(8) },
+    Row { answer: answers[0], credit: :full, wait: 2 * 86_400, due: day(2) },
+    Row { answer: answers[1], credit: :early(50), wait: 3 * 86_400, due: day(4) },
+    Row { answer: answers[2], credit: :early(66), wait: 5 * 86_400, due: day(8) },
   ]
 
-  expect history_of(answers, :full).rows().all(row => row.early_percent is none)
+  expect history_of(answers, :full).rows().all(row => row.credit is :full)
+}
+
+test "an overdue answer's credit is its gap as a percentage of the wait, rounded down" {
+  // The last gap is so long that the wrong answer only takes a second off the wait.
+  answers = [
+    (0, Grade.right),
+    (1, Grade.right),
+    (5, Grade.wrong),
+    (7, Grade.right),
+    (47, Grade.wrong),
+  ].map(((day_number, grade)) => answer_on(day_number, 0, grade))
+  expect history_of(answers, :earned, :gap).rows().map(row => (row.credit, row.wait)) == [
+    (Credit.full, 2 * 86_400),
+    (Credit.early(50), 3 * 86_400),
+    (Credit.overdue(133), 2 * 86_400),
+    (Credit.full, 4 * 86_400),
+    (Credit.overdue(1000), 4 * 86_400 - 1),
+  ]
+
+  expect history_of(answers, :full, :wait).rows().all(row => row.credit is :full)
 }
 
 test "any order of arrival gives the same history" (

@@ -135,7 +135,7 @@ pub fn early_total_text(held: Collection) -> Text {
   var early = 0, right = 0
   for _, past in held.by_card {
     rows = past.rows()
-    early += rows.count(row => row.early_percent is not none)
+    early += rows.count(row => row.credit is :early(_))
     right += rows.count(row => row.answer.review.grade is :right)
   }
 
@@ -173,7 +173,7 @@ pub fn history_table(names: [Text], id: DeviceId, card: Str, rows: List<Row>?) -
       date_and_time(row.answer.review.answered_at),
       names[row.answer.stamp.device],
       row.answer.review.grade.name,
-      if row.early_percent is some(percent) { "{percent}%" } else { "full" },
+      if row.credit is :early(percent) | :overdue(percent) { "{percent}%" } else { "full" },
       wait_text(row.wait),
       date_and_time(row.due),
     ])

@@ -3,7 +3,7 @@ import cli
 import io
 import ./journal { Journal, Storage }
 import ./report { Detail, Reporter }
-import ./schedule { EarlyRule, Factors, RightFactor, WrongFactor }
+import ./schedule { EarlyRule, Factors, OverdueRule, RightFactor, WrongFactor }
 import ./script { Script }
 import ./sim/learner { Plan }
 import ./sim/network { Faults, Percent, Span }
@@ -15,15 +15,16 @@ claim never uses Storage.write_from except [Journal.append]
 
 // Merges flashcard reviews among simulated devices, and checks that they agree on due dates.
 data Options {
-  right: RightFactor = 2.5,  // multiply a card's wait by this after a right answer
-  wrong: WrongFactor = 0.5,  // multiply it by this after a wrong answer
-  early: EarlyRule = :full,  // what a right answer counts for before its card is due
-  loss: Percent = 20,        // lose this percentage of messages
-  repeats: Percent = 10,     // deliver this percentage of the rest twice
-  delay: Span = 2h,          // delay each message by up to this long
-  seed: Int = 1,             // the same seed and options give the same run
-  detail: Detail = :totals,  // how much to print as the run goes
-  history: Text?,            // print the first device's history of this card at the end
+  right: RightFactor = 2.5,      // multiply a card's wait by this after a right answer
+  wrong: WrongFactor = 0.5,      // multiply it by this after a wrong answer
+  early: EarlyRule = :full,      // what a right answer counts for before its card is due
+  overdue: OverdueRule = :wait,  // what a factor multiplies after its card was due
+  loss: Percent = 20,            // lose this percentage of messages
+  repeats: Percent = 10,         // deliver this percentage of the rest twice
+  delay: Span = 2h,              // delay each message by up to this long
+  seed: Int = 1,                 // the same seed and options give the same run
+  detail: Detail = :totals,      // how much to print as the run goes
+  history: Text?,                // print the first device's history of this card at the end
   command: Command,
 }
 
@@ -46,7 +47,11 @@ data Simulate {
 }
 
 Options is cli.Cli {
-  early as "--early", detail as "--detail", history as "--history CARD", command as "COMMAND"
+  early as "--early",
+  overdue as "--overdue",
+  detail as "--detail",
+  history as "--history CARD",
+  command as "COMMAND"
 }
 
 Simulate is cli.Cli
@@ -111,7 +116,12 @@ fn run(options: Options, names: [Text], story: Story) -> u8 {
   var reporter = Reporter(names, options.detail)
   var simulated = World(names.size, Settings {
     seed: options.seed,
-    factors: Factors { right: options.right, wrong: options.wrong, early: options.early },
+    factors: Factors {
+      right: options.right,
+      wrong: options.wrong,
+      early: options.early,
+      overdue: options.overdue,
+    },
     faults: Faults { loss: options.loss, repeats: options.repeats, max_delay: options.delay },
   })
 

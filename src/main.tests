@@ -28,6 +28,8 @@ test "every rule holds at the ends of the options' ranges" with scenarios {
   with_tool(() => {
     expect run_command("simulate --days 5 {extreme}").exit_code == 0
     expect run_command("simulate --days 5 --early earned {extreme}").exit_code == 0
+    expect run_command("simulate --days 5 --overdue gap {extreme}").exit_code == 0
+    expect run_command("simulate --days 5 --early earned --overdue gap {extreme}").exit_code == 0
   })
 }
 
@@ -38,6 +40,7 @@ test "an option that's out of range is refused by name" with scenarios {
     ("--wrong", "1"),
     ("--wrong", "-0.5"),
     ("--early", "half"),
+    ("--overdue", "earned"),
     ("--loss", "101"),
     ("--delay", "-1s"),
     ("--skew", "101y"),
@@ -769,5 +772,29 @@ test "asking for a history changes nothing in a run" (seed: Int) with scenarios 
     made_up = "--days 2 {options}"
     expect without_histories(simulated_output("{made_up} --history word-01"))
       == simulated_output(made_up)
+  })
+}
+
+// ---- Overdue answers
+
+test "--overdue sets what an overdue answer multiplies, and is wait unless it's given"
+    with scenarios {
+  text = "devices a\nanswer a right gato\nwait 3d\nanswer a right gato"
+  with_tool(() => {
+    by_gap = play_script(text, "--overdue gap")
+    expect by_gap.exit_code == 0 and by_gap.stdout.contains("gato  2027-01-10 00:00:00 (2)\n")
+    expect play_script(text).stdout.contains("gato  2027-01-08 00:00:00 (2)\n")
+    expect play_script(text, "--overdue wait") == play_script(text)
+  })
+}
+
+test "forgetting a card after a long break still shortens its wait" with scenarios {
+  text = "devices phone\nanswer phone right gato\nwait 30d\nanswer phone wrong gato"
+  with_tool(() => {
+    result = play_with(text, "--overdue gap --history gato")
+    expect result.exit_code == 0 and result.stdout.contains("""
+      2027-01-01 00:00:00  phone   right  full    2d 12:00:00  2027-01-03 12:00:00
+      2027-01-31 00:00:00  phone   wrong  1200%   2d 11:59:59  2027-02-02 11:59:59
+      """)
   })
 }

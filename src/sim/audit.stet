@@ -60,12 +60,13 @@ fn replay(answers: [Answer], factors: Factors) -> Moment? {
   var seconds: i128 = 24 * 60 * 60, due: Moment? = none, previous: Moment? = none
   for answer in answers.sorted_by(position) {
     gap = previous.map(at => i128(max(answer.review.answered_at - at, 0s) / 1s))
+    counted = if factors.overdue is :gap { max(seconds, gap else 0) } else { seconds }
     seconds = match answer.review.grade {
       :right if factors.early is :earned and gap is some(waited) and waited < seconds => {
         min(seconds + (waited * (factors.right.units - 1000) + 999) / 1000, 36_500 * 24 * 60 * 60)
       }
-      :right => min((seconds * factors.right.units + 999) / 1000, 36_500 * 24 * 60 * 60)
-      :wrong => max(seconds * factors.wrong.units / 1000, 60)
+      :right => min((counted * factors.right.units + 999) / 1000, 36_500 * 24 * 60 * 60)
+      :wrong => max(min(counted * factors.wrong.units / 1000, seconds - 1), 60)
     }
 
     due = answer.review.answered_at + Duration.from_seconds(Int(seconds))

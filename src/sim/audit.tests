@@ -1,5 +1,5 @@
 // An audit that passed everything would hide any bug, so these show it a breach of each rule.
-import /src/schedule { EarlyRule, Grade }
+import /src/schedule { EarlyRule, Grade, OverdueRule }
 import /src/stamp { Stamp }
 
 fn day(n: Int) -> Moment { Moment.epoch() + 24h * n }
@@ -19,8 +19,8 @@ fn showing(answers: List<Answer>, due_day: Int) -> View {
   Map.of_pairs([("gato", CardView { answers, due: day(due_day) })])
 }
 
-fn audit_of(saved: [Answer], early: EarlyRule = :full) -> Audit {
-  var audit = Audit(Factors { right: 2, wrong: 0.5, early })
+fn audit_of(saved: [Answer], early: EarlyRule = :full, overdue: OverdueRule = :wait) -> Audit {
+  var audit = Audit(Factors { right: 2, wrong: 0.5, early, overdue })
   for answer in saved {
     audit.note_attempt(answer.review)
     audit.note_saved(answer.stamp.device, answer.review, answer)
@@ -55,6 +55,22 @@ test "a due date that follows the other rule for early answers is caught" {
   var audit = audit_of(answers, early)
   audit.check_settled([showing(answers, due_day)])
   expect audit.broken() == if early == shown_by { List<Rule>() } else { [Rule.replayed] }
+}
+
+test "a due date that follows the other rule for overdue answers is caught" {
+  answers = [first, answer_on(3, 1, :right)]
+  (shown_by, due_day) = each((OverdueRule.wait, 7), (OverdueRule.gap, 9))
+  overdue = each(OverdueRule.all)
+  var audit = audit_of(answers, each(EarlyRule.all), overdue)
+  audit.check_settled([showing(answers, due_day)])
+  expect audit.broken() == if overdue == shown_by { List<Rule>() } else { [Rule.replayed] }
+}
+
+test "an overdue wrong answer that doesn't shorten the wait is caught" {
+  answers = [first, answer_on(30, 1, :wrong)]
+  var audit = audit_of(answers, overdue: :gap)
+  audit.check_settled([showing(answers, each(32, 45))])
+  expect audit.broken() == [:replayed]
 }
 
 test "devices that disagree are caught" {

@@ -1,4 +1,4 @@
-import /src/schedule { EarlyRule, Factors }
+import /src/schedule { EarlyRule, Factors, OverdueRule }
 import ./network { Faults }
 import ./world { Event, Observer, Settings }
 
@@ -23,10 +23,10 @@ const stormy = Plan {
   skew: 48h,
 }
 
-fn settled(plan: Plan, seed: Int, early: EarlyRule = :full) -> World {
+fn settled(plan: Plan, seed: Int, early: EarlyRule = :full, overdue: OverdueRule = :wait) -> World {
   var simulated = World(4, Settings {
     seed,
-    factors: Factors { right: 1.3, wrong: 0.3, early },
+    factors: Factors { right: 1.3, wrong: 0.3, early, overdue },
     faults: Faults { loss: 30, repeats: 30, max_delay: 12h },
   })
 
@@ -36,7 +36,8 @@ fn settled(plan: Plan, seed: Int, early: EarlyRule = :full) -> World {
 }
 
 test "every rule holds in a made-up run" (seed: Int) {
-  expect settled(stormy, seed, each(EarlyRule.all)).audit.violations.keys() == []
+  (early, overdue) = (each(EarlyRule.all), each(OverdueRule.all))
+  expect settled(stormy, seed, early, overdue).audit.violations.keys() == []
 }
 
 test "a made-up run reaches each kind of trouble" {
@@ -60,10 +61,10 @@ test "a made-up run reaches each kind of trouble" {
   )
 }
 
-fn lone_device(early: EarlyRule = :full) -> World {
+fn lone_device(early: EarlyRule = :full, overdue: OverdueRule = :wait) -> World {
   World(1, Settings {
     seed: 1,
-    factors: Factors { right: 2, wrong: 0.5, early },
+    factors: Factors { right: 2, wrong: 0.5, early, overdue },
     faults: Faults { loss: 0, repeats: 0, max_delay: 0s },
   })
 }
@@ -81,6 +82,20 @@ test "the learner goes by the due date that the setting gives" {
   calm = Plan { ..stormy, days: 5, recall: 100, offline: 0, crashes: 0, skew: 0s, cards: ["gato"] }
   var simulated = lone_device(early)
   for _ in 0..3 { simulated.answer(0, "gato", :right) }
+  run(edit simulated, calm, 1)
+  expect Observer.all.count(event => event is :answered(_)) == answers
+}
+
+test "the learner leaves a card for longer after an overdue answer under the gap rule" {
+  // An answer after ten days puts the card off for four by its wait, and for twenty by its gap.
+  (overdue, answers) = each((OverdueRule.wait, 3), (OverdueRule.gap, 2))
+  calm = Plan { ..stormy, days: 7, recall: 100, offline: 0, crashes: 0, skew: 0s, cards: ["gato"] }
+  var simulated = lone_device(overdue: overdue)
+  for clock_error in [-240h, 0s] {
+    simulated.set_clock(0, clock_error)
+    simulated.answer(0, "gato", :right)
+  }
+
   run(edit simulated, calm, 1)
   expect Observer.all.count(event => event is :answered(_)) == answers
 }

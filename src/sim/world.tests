@@ -1,4 +1,4 @@
-import /src/schedule { EarlyRule }
+import /src/schedule { EarlyRule, OverdueRule }
 import /src/stamp { Stamp }
 import ./audit { Rule }
 import ./network { Percent }
@@ -119,7 +119,7 @@ test "every rule holds, whatever happens" (
 ) {
   var world = World(3, Settings {
     seed,
-    factors: Factors { ..factors, early: each(EarlyRule.all) },
+    factors: Factors { ..factors, early: each(EarlyRule.all), overdue: each(OverdueRule.all) },
     faults: Faults { loss, repeats, max_delay: 3h },
   })
 

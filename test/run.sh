@@ -8,8 +8,10 @@ run() {
 
 for seed in $(seq 200); do
   for early in full earned; do
-    run simulate --seed "$seed" --devices 4 --cards 5 --recall 40 --crashes 100 --loss 40 \
-      --delay 2d --early "$early"
+    for overdue in wait gap; do
+      run simulate --seed "$seed" --devices 4 --cards 5 --recall 40 --crashes 100 --loss 40 \
+        --delay 2d --early "$early" --overdue "$overdue"
+    done
   done
 done
 
@@ -31,3 +33,14 @@ grep -q '^gato .*(10000) .*(10000)$' out
 run play script --early earned --history gato
 grep -q '^Early: *4999 of 5000 right answers$' out
 test "$(grep -c '^2027-' out)" -eq 10000
+
+# With a day between wrong answers, each but the first is overdue, and takes a second off the wait.
+{
+  printf 'devices phone laptop\noffline phone\n'
+  for _ in $(seq 2500); do
+    printf 'answer phone wrong gato\nwait 1d\nanswer laptop wrong gato\nwait 1d\n'
+  done
+} > script
+run play script --overdue gap --history gato
+test "$(grep -c ' wrong  2[0-9][0-9]% ' out)" -eq 4999
+grep -q ' laptop  wrong  226% *0d 10:36:41 ' out

@@ -87,21 +87,23 @@ pub fn Factors.next_wait(self, wait: Wait, grade: Grade, gap: Gap?) -> Wait {
   // A card that was just remembered after a long gap is trusted for longer than that gap.
   claim if grade is :right and is_overdue { result > seconds or result == longest_wait }
 
-  counted: Size = @overdue_gap(wait, gap) else wait
+  overdue_gap = @overdue_gap(wait, gap)
   match grade {
     :right if @early_gap(wait, grade, gap) is some(waited) => {
       added = (i128(waited) * (@right.units - units_in_one) + units_in_one - 1) / units_in_one
       Wait(min(wait + added, longest_wait))
     }
     :right => {
-      longer = (i128(counted) * @right.units + units_in_one - 1) / units_in_one
+      longer = (i128(overdue_gap else wait) * @right.units + units_in_one - 1) / units_in_one
       Wait(min(longer, longest_wait))
     }
-    :wrong => {
+    :wrong if overdue_gap is some(waited) => {
       // A share of a long gap can be more than the wait, but forgetting a card has to shorten that.
-      shorter = min(i128(counted) * @wrong.units / units_in_one, wait - 1)
+      shorter = min(i128(waited) * @wrong.units / units_in_one, wait - 1)
       Wait(max(shorter, shortest_wait))
     }
+    // This stays apart from the arm above, whose i128 would slow a merge of many late answers.
+    :wrong => max(wait * @wrong.units / units_in_one, shortest_wait)
   }
 }
 

@@ -11,6 +11,7 @@ runs them on a simulated network, which loses, delays and repeats messages while
     tmp/main simulate --right 2 --wrong 0.25 --devices 5 --loss 60 --skew 3d --seed 7
     tmp/main simulate --days 4 --cards 2 --detail events
     tmp/main simulate --offline 90 --early earned --history word-01
+    tmp/main simulate --sitting 1 --overdue gap --history word-01
     tmp/main play examples/late-answer.txt --right 2 --wrong 0.5
     tmp/main simulate --help                      # every option
 
@@ -54,6 +55,24 @@ Wrong clocks distort gaps, since each time is what the answering device's own cl
 on a slow clock can earn nothing, and one on a fast clock can count in full though it came early. The
 next answer's gap is then off the other way. So `earned` works best when your clocks roughly agree.
 
+## Overdue answers
+
+By default (`--overdue wait`), an answer's factor multiplies the card's wait, however long ago that
+ran out. Choose `--overdue gap` if you take breaks or fall behind, and want the time that really
+passed to count. Then an answer is *overdue* if its gap is longer than the wait before it, and its
+factor multiplies the gap instead. With the default factors, after a wait of 10 days and a gap of 12,
+a right answer leaves 30 days and a wrong one leaves 6. A card's first answer is never overdue. You
+can use `gap` with either `--early` setting.
+
+A wrong answer still shortens the wait. If its share of the gap would be as long as the wait or
+longer, it leaves one second less than the wait, though never less than a minute. So after a wait of
+10 days and a gap of 30, it leaves just under 10 days, and not 15.
+
+A fast clock can make an answer look overdue, and so put its card off for too long. So can a slow
+clock on the answer before it. Like `earned`, `gap` works best when your clocks roughly agree.
+
+## A card's history
+
 To see why a card is due when it is, use the `history` step, or `--history CARD`, which prints the
 first device's history after the last sync:
 
@@ -62,16 +81,17 @@ first device's history after the last sync:
     2027-01-01 00:00:00  phone   right  full    2d 12:00:00  2027-01-03 12:00:00
     2027-01-01 06:00:00  laptop  right  10%     2d 21:00:00  2027-01-04 03:00:00
 
-The rows are in timestamp order, and `answered` is by the answering device's clock. An early answer's
-`credit` is its gap as a percentage of the wait before it. `wait` and `due` are what the answer left.
+The rows are in timestamp order, and `answered` is by the answering device's clock. An early or overdue
+answer's `credit` is its gap as a percentage of the wait before it, rounded down. `wait` and `due` are
+what the answer left.
 
 ## How it works
 
 - **Order** (src/stamp.stet). Answers go by clock reading, then counter, then device.
 - **Due dates** (src/schedule.stet, src/history.stet). A card's wait starts at a day, and each answer
   multiplies it by `--right` or `--wrong`, within a minute and 36,500 days. Under `earned`, an early
-  one adds less. The card is due one wait after its last answer, by the clock of the device that
-  gave it.
+  one adds less, and under `gap`, an overdue one multiplies its gap. The card is due one wait after
+  its last answer, by the clock of the device that gave it.
 - **Sync** (src/collection.stet, src/device.stet). Each device numbers its own answers, and others
   take them only in that order. So a count for each device says just what's held. Two devices swap
   counts, and send each other what's missing, including answers that came from a third.
@@ -82,18 +102,24 @@ The rows are in timestamp order, and `answered` is by the answering device's clo
 
 ## What's proved
 
-- Two devices with the same factors and `--early` that hold the same answers have the same due date
-  and history for every card, whatever their clocks say, whether timestamps tie, and in whatever
-  order the answers came.
+- Two devices with the same factors, `--early` and `--overdue` that hold the same answers have the
+  same due date and history for every card, whatever their clocks say, whether timestamps tie, and in
+  whatever order the answers came.
 - That due date is the one that comes from running through the card's answers in timestamp order,
   so a late answer takes its proper place.
 - Each answer that a device holds counts exactly once, and only for its own card.
 - A new answer is stamped after every answer that its device holds. The stamp has the device's clock
   reading, unless one of those answers has a later reading.
 - A right answer multiplies the wait by its factor and strictly lengthens it, and a wrong one
-  strictly shortens it by its own, until the wait reaches its longest or shortest. The only exception
-  is an early answer under `earned`. That adds just what its gap earns, rounded up to a second and
-  up to the longest wait. It never shortens the wait, nor adds more than a full answer would.
+  strictly shortens it by its own, until the wait reaches its longest or shortest. The next two
+  points are the only exceptions.
+- An early answer under `earned` adds just what its gap earns, rounded up to a second and up to the
+  longest wait. It never shortens the wait, nor adds more than a full answer would.
+- An overdue answer under `gap` multiplies its gap by its factor, within the shortest and longest
+  waits, except that a wrong one leaves at most a second less than the wait before it. So a right one
+  still strictly lengthens the wait and a wrong one strictly shortens it, until it reaches a limit.
+- From the same wait, an overdue answer never leaves a shorter one under `gap` than under `wait`, and
+  any other answer leaves the same under both.
 - A history has a row for each of the card's answers, in timestamp order, with the credit, wait and
   due date that follow from the answers so far. Its last row has the due date that its device shows.
   Printing the rows is only tested.

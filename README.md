@@ -102,6 +102,7 @@ what the answer left.
 
 ## What's proved
 
+Due dates:
 - Two devices with the same factors, `--early` and `--overdue` that hold the same answers have the
   same due date and history for every card, whatever their clocks say, whether timestamps tie, and in
   whatever order the answers came.
@@ -110,53 +111,59 @@ what the answer left.
 - Each answer that a device holds counts exactly once, and only for its own card.
 - A new answer is stamped after every answer that its device holds. The stamp has the device's clock
   reading, unless one of those answers has a later reading.
-- A right answer multiplies the wait by its factor and strictly lengthens it, and a wrong one
-  strictly shortens it by its own, until the wait reaches its longest or shortest. The next two
-  points are the only exceptions.
-- An early answer under `earned` adds just what its gap earns, rounded up to a second and up to the
-  longest wait. It never shortens the wait, nor adds more than a full answer would.
-- An overdue answer under `gap` multiplies its gap by its factor, within the shortest and longest
-  waits, except that a wrong one leaves at most a second less than the wait before it. So a right one
-  still strictly lengthens the wait and a wrong one strictly shortens it, until it reaches a limit.
+- A history has a row for each of the card's answers, in timestamp order, with the credit, wait and
+  due date that follow from the answers so far. Its last row has the card's due date.
+
+Waits, which always stay between the shortest and the longest:
+- A right answer lengthens the wait and a wrong one shortens it, unless it's already at that limit.
+  The one exception is an early answer under `earned`, which may leave it as it was.
+- An answer that isn't early or overdue multiplies the wait by its factor.
+- An early answer under `earned` adds just what its gap earns, rounded up to a second. That's never
+  more than a full answer would add.
+- An overdue answer under `gap` multiplies its gap by its factor, except that a wrong one still takes
+  at least a second off the wait, down to the shortest.
 - From the same wait, an overdue answer never leaves a shorter one under `gap` than under `wait`, and
   any other answer leaves the same under both.
-- A history has a row for each of the card's answers, in timestamp order, with the credit, wait and
-  due date that follow from the answers so far. Its last row has the due date that its device shows.
-  Printing the rows is only tested.
+
+Saving and syncing:
 - Giving an answer adds that answer and no other. A message adds only answers that were in it. A
   running device never drops one, and only reports that it couldn't save if its disk failed.
-- A device holds just the answers in its journal. It takes one in only after it has written that
-  answer's line and synced it, and it never writes over a line that it has saved.
-- A device that restarts holds every answer that it held before, whatever a crash left after the
-  saved lines. If the unfinished write was lost or cut short and the disk works, it isn't refused
-  as damaged, and holds nothing more.
+- A device holds just the answers that it has saved in its journal. It takes one in only after the
+  disk has confirmed it, and never writes over one that it has saved.
+- If a device starts again after a crash, it holds every answer that it held before. If the crash lost
+  an unfinished write or cut it short, and the disk works, the device does start, without that write.
 - A reply has just the answers that the other device lacked when it asked, and that device takes in
   all of them if its disk works, however late or often the reply arrives. So after one sync in which
   no message is lost and no save fails, both devices hold every answer that either had.
 
 ## Where the proofs stop
 
-- The restart proof assumes that the disk still has what it synced. That's proved of the simulated
-  disk's power cut, and only tested of its writes and syncs. Restoring a device from an old backup
-  isn't covered, and can leave devices disagreeing for good (NOTES.md).
-- The sync proofs assume that the two devices don't hold different answers under the same device and
-  number. A new answer is proved to take its device's next number, and a restart to forget none. But
-  the step from there to a whole run is only tested, and needs devices to have different ids and
-  messages not to be forged or altered.
+- The rules about waits don't say that a due date moves the same way. A wait counts from the answering
+  device's clock, so a right answer on a slow clock can make a card due sooner.
+- The restart proof assumes that the disk keeps what it confirmed. That's proved of the simulated
+  disk's power cut, and only tested of its writes and syncs. If a device is restored from a backup, or
+  its last saved line is damaged later, it starts without a warning though answers are missing. That
+  can leave devices disagreeing for good (REVIEWS.md).
+- Each device numbers its answers, and the sync proofs assume that one device's number never stands
+  for two different answers. It's proved that a new answer takes the next number, and that a restart
+  forgets none. That this is enough for a whole run is only tested, and needs devices to have
+  different ids and messages not to be forged or altered.
 - Apart from the working out of one wait, nothing is proved never to panic or run out of memory.
 
 ## What's only tested
 
+- That a card's wait starts at a day, and that the shortest is a minute and the longest 36,500 days.
 - That a device still starts after a power cut that garbled its last line, and leaves that line out.
   That rests on the checksum.
 - That a device refuses a journal that has a gap, a repeat, or damage that no torn write explains.
 - That syncs go on being tried, so that every answer reaches every device once they can talk.
-- The simulator, scripts, options and report. Each option is tested to cause the fault that it names.
+- The simulator, scripts, options and report, including the printing of due dates and histories. Each
+  option is tested to cause the fault that it names.
 - The total of early answers, and that asking for a history changes nothing in a run.
 
 ## What's checked as it runs
 
-Each run checks the rules against its own record of what the learner did and its own plain working
-of the due dates (src/sim/audit.stet). That audit is only tested. The tests tamper with devices and
-disks to break each of its rules, and see that it notices. They also see that a lost answer reaches
-the verdict and the exit code.
+Each run checks the five rules in its verdict against its own record of what the learner did and its
+own plain working of the due dates (src/sim/audit.stet). That audit is only tested. The tests tamper
+with devices and disks to break each of its rules, and see that it notices. They also see that a lost
+answer reaches the verdict and the exit code.

@@ -41,3 +41,43 @@ the worst is first. In the scripts, `;` separates lines, and the `devices` line 
 7. **A slip in a script changes the run without a word.** `answer phone wrong gato # forgot` answers a
    new card, "gato # forgot", and `devices phone # mine` makes three devices. An answer on a device
    that's down is in none of the totals. Two spellings of "día" give two rows that look the same.
+
+## 2027-01-06, at 636c97c: a second look, and no bug found
+
+### What I tried
+- 3,000 made-up runs, each replayed from its `--detail messages` log by a separate model. The totals
+  added up, every message was accounted for, nothing was sent or taken while offline or down, and no
+  device crashed twice in a day. 346,028 stamps had just the right reading and counter. In the 1,899
+  runs whose logs gave every answer's time, the due dates and `Early:` matched too.
+- That `--detail` changes none of those runs, and that adding `show` and `history`, or splitting a
+  wait, changes none of 1,000 drawn scripts.
+- Every value of every byte in a journal's last line, for five cards, some of which imitate a line's
+  start. A write that's torn over an earlier torn one.
+- Two years of 80,000 answers with delays of up to 30 days, 95% loss or 95% offline, and no crashes:
+  18 s at most. 1,000 devices, 10 million cards, and sittings of 100,000.
+- Odd spellings and the extremes of times, factors and seeds. CRLF, Unicode spaces, devices named like
+  steps' words, a script from a slow pipe, a report as a script, and output to a full disk.
+
+### For the owner to decide
+These add to the seven above, and the worst is first. README.md or NOTES.md names all but the last,
+which an owner could fairly want. The scripts are written as above.
+
+8. **Under `--overdue gap`, one answer on a clock that was reset can put a card off for a century.**
+   `answer phone right gato; wait 1d; clock laptop -57y; answer laptop wrong gato; wait 1d; answer
+   phone right gato` leaves "gato" due in 2126, though it was forgotten the day before. A wrong answer
+   the next day only brings it to 2076. Under `wait` it's due in 3 days. This is 3 for a slow clock,
+   and a flat battery that sends a clock back to 1970 is enough.
+9. **A line that's missing from the middle of a journal can go unnoticed too.** NOTES.md says that a
+   gap is refused, but that's only so if a later line has an answer from the same device. With
+   `--right 2`, a phone answers right on days 0 and 2, and a laptop on day 3, and they sync. Remove the
+   second of the three lines in the phone's journal. It restarts without complaint, and answers wrong on
+   day 4. After more syncs, the phone has the card due on day 6 and the laptop on day 11. Like 1, this
+   is a disk that forgets, which is outside the rules, and I saw it in a test of my own.
+10. **An answer that's given again after a crash can count as two.** `kill phone while saving; answer
+    phone right gato; restart phone; answer phone right gato` reports 1 saved and 1 interrupted. Both
+    count, so the wait is 6d 06:00:00 and not 2d 12:00:00, and no event says that the first survived.
+11. **`--help` allows sizes that can't run.** `simulate --cards 4294967295` runs out of memory at once,
+    with exit code 102, and so does that many `--devices`. I stopped `simulate --devices 3000` at 5 GB.
+12. **A crash that a script asks for can be dropped without a word.** In `answer laptop right gato; kill
+    phone while saving`, the phone's next save is in the last sync, which calls the crash off, so the
+    report has `Crashes:  0`. A second `while saving` step also replaces one that's still to come.

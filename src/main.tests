@@ -1064,3 +1064,86 @@ test "an overdue answer's credit has no limit, though its wait does" with scenar
       """)
   })
 }
+
+// ---- Overdue answers and wrong clocks
+
+test "an answer on a clock that was reset doesn't make the next one decades overdue"
+    with scenarios {
+  text = """
+    devices phone laptop
+    answer phone right gato
+    wait 1d
+    clock laptop -57y
+    answer laptop wrong gato
+    wait 1d
+    answer phone right gato
+    """
+
+  with_tool(() => {
+    result = play_with(text, "--overdue gap --history gato")
+    expect result == sound_run("""
+      Due dates after a last sync, with the number of answers counted:
+      card  phone                    laptop
+      gato  2027-01-08 00:00:00 (3)  2027-01-08 00:00:00 (3)
+
+      History of "gato" on phone:
+      answered             device  grade  credit  wait         due
+      2027-01-01 00:00:00  phone   right  full    2d 12:00:00  2027-01-03 12:00:00
+      1970-01-16 00:00:00  laptop  wrong  full    1d 06:00:00  1970-01-17 06:00:00
+      2027-01-03 00:00:00  phone   right  160%    5d 00:00:00  2027-01-08 00:00:00
+
+      Answers:  3 saved, 0 interrupted by a crash
+      Merges:   3 made, 0 of them late, 2 repeats ignored
+      Messages: 105 sent, 0 lost, 0 repeated, 0 missed
+      Crashes:  0
+      """)
+  })
+}
+
+test "an overdue gap starts at the previous timestamp, and an early one at the previous clock"
+    with scenarios {
+  text = """
+    devices phone laptop
+    answer phone right perro
+    wait 1d
+    clock laptop -57y
+    answer laptop right gato
+    wait 1d
+    answer phone right gato
+    history phone gato
+    clock phone 1y
+    answer phone right pez
+    clock phone 0s
+    answer phone right perro
+    wait 30d
+    answer phone right perro
+    """
+
+  with_tool(() => {
+    result = play_with(text, "--early earned --overdue gap --history perro")
+    expect result == sound_run("""
+      History of "gato" on phone:
+      answered             device  grade  credit  wait         due
+      1970-01-16 00:00:00  laptop  right  full    2d 12:00:00  1970-01-18 12:00:00
+      2027-01-03 00:00:00  phone   right  full    6d 06:00:00  2027-01-09 06:00:00
+
+      Due dates after a last sync, with the number of answers counted:
+      card   phone                    laptop
+      gato   2027-01-09 06:00:00 (2)  2027-01-09 06:00:00 (2)
+      perro  2027-02-15 18:00:00 (3)  2027-02-15 18:00:00 (3)
+      pez    2028-01-05 12:00:00 (1)  2028-01-05 12:00:00 (1)
+
+      History of "perro" on phone:
+      answered             device  grade  credit  wait          due
+      2027-01-01 00:00:00  phone   right  full    2d 12:00:00   2027-01-03 12:00:00
+      2027-01-03 00:00:00  phone   right  80%     5d 12:00:00   2027-01-08 12:00:00
+      2027-02-02 00:00:00  phone   right  full    13d 18:00:00  2027-02-15 18:00:00
+
+      Answers:  6 saved, 0 interrupted by a crash
+      Merges:   6 made, 0 of them late, 5 repeats ignored
+      Messages: 1548 sent, 0 lost, 0 repeated, 0 missed
+      Crashes:  0
+      Early:    1 of 6 right answers
+      """)
+  })
+}

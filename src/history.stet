@@ -167,3 +167,17 @@ pub proof fn arrival_order_is_ignored(a: History, b: History) {
 
   same_members_sorted(a.answers, b.answers, (x, y) => x.stamp.is_before(y.stamp))
 }
+
+// A clock that went back can't put a card off. An answer is never given credit for time from before
+// an earlier answer's timestamp, whatever that answer's own clock read.
+pub proof fn no_credit_for_time_before_a_stamp(past: History, earlier: Size, later: Size) {
+  require earlier < later < past.answers.size
+
+  spec since = schedule.gap_between(
+    past.answers[earlier].stamp.reading,
+    past.answers[later].review.answered_at,
+  )
+  spec longest = max(past.rows()[later - 1].wait, since)
+
+  claim past.rows()[later].wait <= (longest * past.factors.right.units).ceil_div(1000)
+}

@@ -148,6 +148,35 @@ test "every rule holds, whatever happens" (
   }
 }
 
+type YearsBehind = Int where 0 <= it <= 100
+data SlowAnswer { id: Id, grade: Grade, behind: YearsBehind, minutes_later: u8 }
+
+test "slow clocks never earn a card more than the time that really passed" (
+  answers: List<SlowAnswer>,
+) {
+  var world = World(3, Settings {
+    seed: 1,
+    factors: Factors { ..factors, early: each(EarlyRule.all), overdue: :gap },
+    faults: no_faults,
+  })
+
+  // A slow clock is believed if its device holds no answers, so each begins with one on time.
+  for id in 0..3 { world.answer(id, "perro", :right) }
+  for answer in answers {
+    world.wait(1m * answer.minutes_later)
+    world.set_clock(answer.id, -8760h * answer.behind)
+    world.answer(answer.id, "gato", answer.grade)
+  }
+
+  passed = (world.now - start_time).seconds()
+  _ = world.settle()
+  var before = 86_400
+  for row in world.device(0)?.collection.rows("gato") else [] {
+    expect row.wait <= 2 * max(before, passed)
+    before = row.wait
+  }
+}
+
 // ---- Sound devices never break a rule, so these tamper with one to show that the audit is
 // watching
 

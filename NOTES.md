@@ -26,6 +26,8 @@
 7. A history's last row has the due date that its device shows.
 8. An answer that isn't overdue changes the wait in the same way under either `--overdue` setting.
 9. From the same wait, an overdue answer never leaves a shorter one under `gap` than under `wait`.
+10. From the same wait, an answer never leaves a longer one than it would if every gap started at the
+    previous answer's own clock. It never gets credit for time before an earlier answer's timestamp.
 
 ## Other rules that a user would notice
 - The factors, `--early` and `--overdue` are one setting for all the devices, fixed for a run, and
@@ -36,8 +38,9 @@
   share that reading for a year, and answers that were given apart go by their counters, not by time.
 - A disk that forgets what it synced is outside the rules. If a device is restored from a backup, and
   the learner answers on it before it syncs, the devices can disagree for good.
-- An answer's gap is its time less that of the card's previous answer in timestamp order, right or
-  wrong, each by its own device's clock. It's rounded down to a second, and is zero if negative.
+- An answer's gap runs from the card's previous answer in timestamp order, right or wrong, to its own
+  clock's time. For being early, it starts at the previous answer's own clock, and for being overdue,
+  at the reading in that answer's timestamp. It's rounded down to a second, and is zero if negative.
 - Under `earned`, a right answer is early if its gap is shorter than the wait before it. It adds
   (right factor − 1) × gap, rounded up to a second, up to the longest wait. A card's first answer is
   never early. An answer that arrives late can make a later one early, or stop it being early.

@@ -62,14 +62,24 @@ ran out. Choose `--overdue gap` if you take breaks or fall behind, and want the 
 passed to count. Then an answer is *overdue* if its gap is longer than the wait before it, and its
 factor multiplies the gap instead. With the default factors, after a wait of 10 days and a gap of 12,
 a right answer leaves 30 days and a wrong one leaves 6. A card's first answer is never overdue. You
-can use `gap` with either `--early` setting.
+can use `gap` with either `--early` setting, and an answer that's neither early nor overdue counts
+in full.
 
 A wrong answer still shortens the wait. If its share of the gap would be as long as the wait or
 longer, it leaves one second less than the wait, though never less than a minute. So after a wait of
 10 days and a gap of 30, it leaves just under 10 days, and not 15.
 
-A fast clock can make an answer look overdue, and so put its card off for too long. So can a slow
-clock on the answer before it. Like `earned`, `gap` works best when your clocks roughly agree.
+Here the gap runs from the reading in the previous answer's *timestamp* to this answer's own clock.
+A timestamp is never behind an answer that its device holds, so a clock that was reset to 1970
+doesn't make the next answer decades overdue. That has limits:
+
+- A fast clock is still believed. It can make its own answer look overdue, and so put the card off
+  for too long. Later timestamps share its reading, so it can also stop answers being overdue, on
+  any card, until the other clocks catch up.
+- A slow clock is believed if its device holds no answers. Otherwise it's only brought up to the
+  latest timestamp that the device holds, which may be old.
+
+So like `earned`, `gap` works best when your clocks roughly agree.
 
 ## A card's history
 
@@ -124,6 +134,11 @@ Waits, which always stay between the shortest and the longest:
   at least a second off the wait, down to the shortest.
 - From the same wait, an overdue answer never leaves a shorter one under `gap` than under `wait`, and
   any other answer leaves the same under both.
+- A slow clock on one answer can't put the card off at a later one. No answer leaves more than the
+  right factor times the longer of the wait before it and the time since any earlier answer's
+  timestamp, rounded up.
+- From the same wait, starting an overdue gap at the previous timestamp never leaves a longer wait
+  than starting it at the previous answer's own clock would.
 
 Saving and syncing:
 - Giving an answer adds that answer and no other. A message adds only answers that were in it. A

@@ -1,6 +1,6 @@
 // One card's answers in timestamp order, and the due date that follows from them.
 import json { Json }
-import ./schedule { Factors, Gap, Grade, Wait }
+import ./schedule { Factors, Gaps, Grade, Wait }
 import ./stamp { Stamp }
 
 // What the learner did.
@@ -20,16 +20,19 @@ pub data Answer {
 
 pub Answer is Json { is_saved = true }
 
-spec fn last_gap(answers: [Answer]) -> Gap? {
-  [.., previous, last] = answers else return none
-  schedule.gap_between(previous.review.answered_at, last.review.answered_at)
+spec fn last_gaps(answers: [Answer]) -> Gaps {
+  [.., previous, last] = answers else return Gaps {}
+  Gaps {
+    from_clock: schedule.gap_between(previous.review.answered_at, last.review.answered_at),
+    from_stamp: schedule.gap_between(previous.stamp.reading, last.review.answered_at),
+  }
 }
 
 // The wait that's left by running through these answers from the first.
 pub spec fn wait_after(answers: [Answer], factors: Factors) -> Wait {
   last = answers.last() else return schedule.new_card_wait
   before = wait_after(answers[..answers.size - 1], factors)
-  factors.next_wait(before, last.review.grade, last_gap(answers))
+  factors.next_wait(before, last.review.grade, last_gaps(answers))
 }
 
 pub spec fn in_order(answers: [Answer]) -> Bool {
@@ -52,9 +55,21 @@ pub fn History.new(factors: Factors) -> History {
   History { factors, answers: [], waits: [] }
 }
 
-fn gap_at(answers: [Answer], index: Size) -> Gap? {
-  if index == 0 { return none }
-  schedule.gap_between(answers[index - 1].review.answered_at, answers[index].review.answered_at)
+// Working out a gap slows a merge of many late answers, so each is left to the rule that uses it.
+fn gaps_at(answers: [Answer], index: Size, factors: Factors) -> Gaps {
+  if index == 0 { return Gaps {} }
+  previous = answers[index - 1]
+  answered_at = answers[index].review.answered_at
+  var gaps = Gaps {}
+  if factors.early is :earned {
+    gaps.from_clock = schedule.gap_between(previous.review.answered_at, answered_at)
+  }
+
+  if factors.overdue is :gap {
+    gaps.from_stamp = schedule.gap_between(previous.stamp.reading, answered_at)
+  }
+
+  gaps
 }
 
 // Puts an answer in its place, and recomputes the schedule from there. Returns how many answers
@@ -78,11 +93,9 @@ pub fn History.insert(edit self, answer: Answer) -> Size {
     // The waits before this answer are up to date.
     invariant every j, wait in @waits { wait == wait_after(@answers[..j + 1], @factors) }
 
-    // Working out gaps slows a merge of many late answers, so it's left to the rules that use them.
-    uses_gaps = @factors.early is :earned or @factors.overdue is :gap
-    gap = if uses_gaps { gap_at(@answers, i) } else { none }
+    gaps = gaps_at(@answers, i, @factors)
     previous = @waits.last() else schedule.new_card_wait
-    @waits.push(@factors.next_wait(previous, @answers[i].review.grade, gap))
+    @waits.push(@factors.next_wait(previous, @answers[i].review.grade, gaps))
   }
 
   @answers.size - 1 - place
@@ -112,10 +125,11 @@ pub spec fn last_row(answers: [Answer], factors: Factors) -> Row {
 
   answer = answers[answers.size - 1]
   before = wait_after(answers[..answers.size - 1], factors)
-  gap = last_gap(answers) else before
-  is_early = factors.early is :earned and answer.review.grade is :right and gap < before
-  is_overdue = factors.overdue is :gap and gap > before
-  percent = (100 * gap).floor_div(before)
+  from_clock = last_gaps(answers).from_clock else before
+  from_stamp = last_gaps(answers).from_stamp else before
+  is_early = factors.early is :earned and answer.review.grade is :right and from_clock < before
+  is_overdue = factors.overdue is :gap and from_stamp > before
+  percent = (100 * if is_early { from_clock } else { from_stamp }).floor_div(before)
   wait = wait_after(answers, factors)
   Row {
     answer,
@@ -132,10 +146,10 @@ fn History.row(self, index: Size) -> Row {
 
   answer = @answers[index]
   before = if index == 0 { schedule.new_card_wait } else { @waits[index - 1] }
-  gap = gap_at(@answers, index)
-  credit: Credit = if @factors.early_gap(before, answer.review.grade, gap) is some(seconds) {
+  gaps = gaps_at(@answers, index, @factors)
+  credit: Credit = if @factors.early_gap(before, answer.review.grade, gaps) is some(seconds) {
     :early(100 * seconds / before)
-  } else if @factors.overdue_gap(before, gap) is some(seconds) {
+  } else if @factors.overdue_gap(before, gaps) is some(seconds) {
     :overdue(100 * seconds / before)
   } else {
     :full
@@ -180,4 +194,28 @@ pub proof fn no_credit_for_time_before_a_stamp(past: History, earlier: Size, lat
   spec longest = max(past.rows()[later - 1].wait, since)
 
   claim past.rows()[later].wait <= (longest * past.factors.right.units).ceil_div(1000)
+
+  before = past.rows()[later - 1].wait
+  gaps = last_gaps(past.answers[..later + 1])
+  prove past.answers[earlier].stamp.reading <= past.answers[later - 1].stamp.reading
+  prove gaps.from_stamp is some(gap) and gap <= since
+  prove past.rows()[later].wait
+    == past.factors.next_wait(before, past.answers[later].review.grade, gaps)
+}
+
+// Measuring from the previous stamp never leaves a longer wait than measuring from the previous
+// clock would. Device.answer proves that no stamp is behind its own answer's clock.
+pub proof fn stamps_never_lengthen_a_wait(
+  factors: Factors,
+  wait: Wait,
+  previous: Answer,
+  answer: Answer,
+) {
+  require previous.stamp.reading >= previous.review.answered_at
+
+  spec gap = schedule.gap_between(previous.review.answered_at, answer.review.answered_at)
+  spec by_clocks =
+    factors.next_wait(wait, answer.review.grade, Gaps { from_clock: gap, from_stamp: gap })
+
+  claim factors.next_wait(wait, answer.review.grade, last_gaps([previous, answer])) <= by_clocks
 }

@@ -84,10 +84,21 @@ test "a card's first answer is never overdue" {
   expect history_of([answer_on(365, 0, :right)], overdue: :gap).due() == day(367)
 }
 
-test "a gap goes by the devices' own clocks, and not by the timestamps" {
+test "a gap ends at the device's own clock, and not at the timestamp" {
   dragged = Answer { ..answer_on(365, 0, :right), review: answer_on(1, 0, :right).review }
   expect history_of([answer_on(0, 0, :right), dragged], :earned).due() == day(4)
   expect history_of([answer_on(0, 0, :right), dragged], overdue: :gap).due() == day(5)
+}
+
+test "a gap from a timestamp is rounded down, so less than a second over the wait isn't overdue" {
+  (over, credit) = each((999ms, Credit.full), (1s, Credit.overdue(100)))
+  slow = Answer { ..answer_on(10, 0, :right), review: answer_on(0, 0, :right).review }
+  next = Answer {
+    ..answer_on(13, 0, :right),
+    review: Review { ..slow.review, answered_at: day(12) + over },
+  }
+
+  expect history_of([slow, next], :earned, :gap).rows()[1].credit == credit
 }
 
 test "each row has an answer's credit, and the wait and due date that it left" {

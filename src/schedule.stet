@@ -28,10 +28,19 @@ pub const longest_wait = 36_500 * 86_400
 
 pub type Wait = Int where shortest_wait <= it <= longest_wait
 
-// The whole seconds from a card's previous answer to this one. Its first answer has no gap.
+// The whole seconds from a card's previous answer to this one.
 pub type Gap = Size
 
-// Each time is by the answering device's own clock, so the later answer may have the earlier time.
+// Both gaps end at what the answering device's own clock read. A card's first answer has neither.
+pub data Gaps {
+  // From the previous answer's own clock. This says whether an answer is early.
+  from_clock: Gap? = none,
+  // From the reading in the previous answer's stamp, which a slow clock doesn't drag back. This
+  // says whether an answer is overdue.
+  from_stamp: Gap? = none,
+}
+
+// The times may come from different clocks, so the later answer may have the earlier time.
 pub fn gap_between(previous: Moment, answered_at: Moment) -> Gap {
   claim result == max((answered_at.micros() - previous.micros()).floor_div(1_000_000), 0)
 
@@ -39,8 +48,8 @@ pub fn gap_between(previous: Moment, answered_at: Moment) -> Gap {
 }
 
 // Returns the gap of an answer that's early, or none for any other.
-pub fn Factors.early_gap(self, wait: Wait, grade: Grade, gap: Gap?) -> Gap? {
-  if @early is :earned and grade is :right and gap is some(seconds) and seconds < wait {
+pub fn Factors.early_gap(self, wait: Wait, grade: Grade, gaps: Gaps) -> Gap? {
+  if @early is :earned and grade is :right and gaps.from_clock is some(seconds) and seconds < wait {
     seconds
   } else {
     none
@@ -48,25 +57,30 @@ pub fn Factors.early_gap(self, wait: Wait, grade: Grade, gap: Gap?) -> Gap? {
 }
 
 // Returns the gap of an answer that's overdue, or none for any other.
-pub fn Factors.overdue_gap(self, wait: Wait, gap: Gap?) -> Gap? {
-  if @overdue is :gap and gap is some(seconds) and seconds > wait { seconds } else { none }
+pub fn Factors.overdue_gap(self, wait: Wait, gaps: Gaps) -> Gap? {
+  if @overdue is :gap and gaps.from_stamp is some(seconds) and seconds > wait {
+    seconds
+  } else {
+    none
+  }
 }
 
-pub fn Factors.next_wait(self, wait: Wait, grade: Grade, gap: Gap?) -> Wait {
-  spec seconds = gap else wait
-  spec is_early = @early is :earned and grade is :right and seconds < wait
-  spec is_overdue = @overdue is :gap and seconds > wait
+pub fn Factors.next_wait(self, wait: Wait, grade: Grade, gaps: Gaps) -> Wait {
+  spec from_clock = gaps.from_clock else wait
+  spec from_stamp = gaps.from_stamp else wait
+  spec is_early = @early is :earned and grade is :right and from_clock < wait
+  spec is_overdue = @overdue is :gap and not is_early and from_stamp > wait
 
   claim never panics
 
   // An early answer adds what its gap earns, and an overdue one multiplies its gap by its factor.
   // Any other multiplies the wait by its factor, and rounds it away from what it was.
   claim if is_early {
-    result == min(wait + (seconds * (@right.units - 1000)).ceil_div(1000), longest_wait)
+    result == min(wait + (from_clock * (@right.units - 1000)).ceil_div(1000), longest_wait)
   } else if is_overdue and grade is :right {
-    result == min((seconds * @right.units).ceil_div(1000), longest_wait)
+    result == min((from_stamp * @right.units).ceil_div(1000), longest_wait)
   } else if is_overdue {
-    result == max(min((seconds * @wrong.units).floor_div(1000), wait - 1), shortest_wait)
+    result == max(min((from_stamp * @wrong.units).floor_div(1000), wait - 1), shortest_wait)
   } else if grade is :right {
     result == min((wait * @right.units).ceil_div(1000), longest_wait)
   } else {
@@ -82,14 +96,16 @@ pub fn Factors.next_wait(self, wait: Wait, grade: Grade, gap: Gap?) -> Wait {
   claim if grade is :right and not is_overdue { result <= (wait * @right.units).ceil_div(1000) }
 
   // Nor does it gain a whole second more than its gap earns, so an instant repeat gains nothing.
-  claim if is_early { (result - wait - 1) * 1000 < seconds * (@right.units - 1000) }
+  claim if is_early {
+    (result - wait - 1) * 1000 < from_clock * (@right.units - 1000)
+  }
 
   // A card that was just remembered after a long gap is trusted for longer than that gap.
-  claim if grade is :right and is_overdue { result > seconds or result == longest_wait }
+  claim if grade is :right and is_overdue { result > from_stamp or result == longest_wait }
 
-  overdue_gap = @overdue_gap(wait, gap)
+  overdue_gap = @overdue_gap(wait, gaps)
   match grade {
-    :right if @early_gap(wait, grade, gap) is some(waited) => {
+    :right if @early_gap(wait, grade, gaps) is some(waited) => {
       added = (i128(waited) * (@right.units - units_in_one) + units_in_one - 1) / units_in_one
       Wait(min(wait + added, longest_wait))
     }
@@ -112,10 +128,14 @@ pub proof fn gap_only_adds_to_overdue_answers(
   factors: Factors,
   wait: Wait,
   grade: Grade,
-  gap: Gap?,
+  gaps: Gaps,
 ) {
-  spec by_wait = Factors { ..factors, overdue: :wait }.next_wait(wait, grade, gap)
-  spec by_gap = Factors { ..factors, overdue: :gap }.next_wait(wait, grade, gap)
+  spec by_wait = Factors { ..factors, overdue: :wait }.next_wait(wait, grade, gaps)
+  spec by_gap = Factors { ..factors, overdue: :gap }.next_wait(wait, grade, gaps)
 
-  claim if gap is some(seconds) and seconds > wait { by_gap >= by_wait } else { by_gap == by_wait }
+  claim if gaps.from_stamp is some(seconds) and seconds > wait {
+    by_gap >= by_wait
+  } else {
+    by_gap == by_wait
+  }
 }

@@ -1,20 +1,23 @@
 const usual = Factors { right: 2.5, wrong: 0.5 }
 
+// The gaps of a card's first answer.
+const first = Gaps {}
+
 test "a right answer lengthens the wait, and a wrong one shortens it" {
-  expect usual.next_wait(1000, :right, none) == 2500
-  expect usual.next_wait(1000, :wrong, none) == 500
+  expect usual.next_wait(1000, :right, first) == 2500
+  expect usual.next_wait(1000, :wrong, first) == 500
 }
 
 test "a factor that's close to 1 still moves a short wait" {
   gentle = Factors { right: 1.001, wrong: 0.999 }
-  expect gentle.next_wait(100, :right, none) == 101
-  expect gentle.next_wait(100, :wrong, none) == 99
+  expect gentle.next_wait(100, :right, first) == 101
+  expect gentle.next_wait(100, :wrong, first) == 99
 }
 
 test "a wait stays between a minute and 36,500 days" {
   extreme = Factors { right: 9_000_000_000_000_000, wrong: 0 }
-  expect extreme.next_wait(each(60, longest_wait), :right, none) == 3_153_600_000
-  expect extreme.next_wait(each(60, longest_wait), :wrong, none) == 60
+  expect extreme.next_wait(each(60, longest_wait), :right, first) == 3_153_600_000
+  expect extreme.next_wait(each(60, longest_wait), :wrong, first) == 60
 }
 
 test "a gap is rounded down to whole seconds, and is never negative" {
@@ -24,57 +27,71 @@ test "a gap is rounded down to whole seconds, and is never negative" {
   expect gap_between(previous, previous - each(0s, 1ms, 48h)) == 0
 }
 
+// The gaps of an answer that follows one whose stamp has its own clock's reading.
+fn after(seconds: Gap) -> Gaps { Gaps { from_clock: seconds, from_stamp: seconds } }
+
 const earned = Factors { ..usual, early: :earned }
 
 test "an early right answer adds what its gap earns, rounded up" {
-  expect earned.next_wait(1000, :right, 0) == 1000
-  expect earned.next_wait(1000, :right, 1) == 1002
-  expect earned.next_wait(1000, :right, 100) == 1150
-  expect earned.next_wait(1000, :right, 999) == 2499
+  expect earned.next_wait(1000, :right, after(0)) == 1000
+  expect earned.next_wait(1000, :right, after(1)) == 1002
+  expect earned.next_wait(1000, :right, after(100)) == 1150
+  expect earned.next_wait(1000, :right, after(999)) == 2499
 }
 
 test "any other answer counts in full" {
-  expect earned.next_wait(1000, :right, none) == 2500
-  expect earned.next_wait(1000, :right, each(1000, 1001, 1_000_000)) == 2500
-  expect earned.next_wait(1000, :wrong, each(0, 999, 1000)) == 500
-  expect usual.next_wait(1000, :right, each(0, 999)) == 2500
+  expect earned.next_wait(1000, :right, first) == 2500
+  expect earned.next_wait(1000, :right, after(each(1000, 1001, 1_000_000))) == 2500
+  expect earned.next_wait(1000, :wrong, after(each(0, 999, 1000))) == 500
+  expect usual.next_wait(1000, :right, after(each(0, 999))) == 2500
 }
 
 test "an early answer stops at the longest wait" {
   extreme = Factors { ..earned, right: 9_000_000_000_000_000 }
-  expect extreme.next_wait(60, :right, 0) == 60
-  expect extreme.next_wait(60, :right, 1) == 3_153_600_000
-  expect extreme.next_wait(longest_wait, :right, longest_wait - 1) == 3_153_600_000
+  expect extreme.next_wait(60, :right, after(0)) == 60
+  expect extreme.next_wait(60, :right, after(1)) == 3_153_600_000
+  expect extreme.next_wait(longest_wait, :right, after(longest_wait - 1)) == 3_153_600_000
 }
 
 const by_gap = Factors { ..usual, overdue: :gap }
 
 test "an overdue answer's factor multiplies its gap, with the usual rounding" {
   factors = Factors { ..by_gap, early: each(EarlyRule.all) }
-  expect factors.next_wait(1000, :right, 1200) == 3000
-  expect factors.next_wait(1000, :wrong, 1200) == 600
-  expect factors.next_wait(1000, :right, 1001) == 2503
-  expect factors.next_wait(1000, :wrong, 1003) == 501
+  expect factors.next_wait(1000, :right, after(1200)) == 3000
+  expect factors.next_wait(1000, :wrong, after(1200)) == 600
+  expect factors.next_wait(1000, :right, after(1001)) == 2503
+  expect factors.next_wait(1000, :wrong, after(1003)) == 501
 }
 
 test "an answer that isn't overdue changes the wait as it does under the other rule" {
-  gap: Gap? = each(none, 0, 999, 1000)
-  expect by_gap.next_wait(1000, :right, gap) == 2500
-  expect by_gap.next_wait(1000, :wrong, gap) == 500
-  expect Factors { ..by_gap, early: :earned }.next_wait(1000, :right, 100) == 1150
+  gaps = each(first, after(0), after(999), after(1000))
+  expect by_gap.next_wait(1000, :right, gaps) == 2500
+  expect by_gap.next_wait(1000, :wrong, gaps) == 500
+  expect Factors { ..by_gap, early: :earned }.next_wait(1000, :right, after(100)) == 1150
 }
 
 test "a wrong answer shortens the wait, however overdue it is" {
-  expect by_gap.next_wait(1000, :wrong, 1997) == 998
-  expect by_gap.next_wait(1000, :wrong, each(1998, 2000, 2002, 1_000_000)) == 999
-  expect by_gap.next_wait(60, :wrong, 1_000_000) == 60
+  expect by_gap.next_wait(1000, :wrong, after(1997)) == 998
+  expect by_gap.next_wait(1000, :wrong, after(each(1998, 2000, 2002, 1_000_000))) == 999
+  expect by_gap.next_wait(60, :wrong, after(1_000_000)) == 60
 }
 
 test "an overdue answer's wait stays between a minute and 36,500 days" {
-  gap: Gap = each(longest_wait + 1, 1 << 56)
+  gaps = after(each(longest_wait + 1, 1 << 56))
   extreme = Factors { ..by_gap, right: 9_000_000_000_000_000, wrong: 0 }
-  expect extreme.next_wait(each(60, longest_wait), :right, gap) == 3_153_600_000
-  expect extreme.next_wait(each(60, longest_wait), :wrong, gap) == 60
-  expect Factors { ..by_gap, wrong: 0.999 }.next_wait(longest_wait, :wrong, 1 << 56)
+  expect extreme.next_wait(each(60, longest_wait), :right, gaps) == 3_153_600_000
+  expect extreme.next_wait(each(60, longest_wait), :wrong, gaps) == 60
+  expect Factors { ..by_gap, wrong: 0.999 }.next_wait(longest_wait, :wrong, after(1 << 56))
     == 3_153_599_999
+}
+
+test "only the gap from the stamp makes an answer overdue, and only the other makes it early" {
+  factors = Factors { ..by_gap, early: :earned }
+  expect factors.next_wait(1000, :right, Gaps { from_clock: 9000, from_stamp: 1200 }) == 3000
+  expect factors.next_wait(1000, :wrong, Gaps { from_clock: 9000, from_stamp: 1200 }) == 600
+  expect factors.next_wait(1000, :right, Gaps { from_clock: 100, from_stamp: 0 }) == 1150
+
+  neither = Gaps { from_clock: each(1000, 9000), from_stamp: each(0, 999, 1000) }
+  expect factors.next_wait(1000, :right, neither) == 2500
+  expect factors.next_wait(1000, :wrong, neither) == 500
 }

@@ -57,10 +57,12 @@ pub fn Audit.note_seen(edit self, device: DeviceId, answer: Answer) {
 }
 
 fn replay(answers: [Answer], factors: Factors) -> Moment? {
-  var seconds: i128 = 24 * 60 * 60, due: Moment? = none, previous: Moment? = none
+  var seconds: i128 = 24 * 60 * 60, due: Moment? = none
+  var clock: Moment? = none, reading: Moment? = none  // These are the previous answer's.
   for answer in answers.sorted_by(position) {
-    gap = previous.map(at => i128(max(answer.review.answered_at - at, 0s) / 1s))
-    counted = if factors.overdue is :gap { max(seconds, gap else 0) } else { seconds }
+    gap = clock.map(at => i128(max(answer.review.answered_at - at, 0s) / 1s))
+    since_stamp = reading.map(at => i128((answer.review.answered_at - at) / 1s))
+    counted = if factors.overdue is :gap { max(seconds, since_stamp else 0) } else { seconds }
     seconds = match answer.review.grade {
       :right if factors.early is :earned and gap is some(waited) and waited < seconds => {
         min(seconds + (waited * (factors.right.units - 1000) + 999) / 1000, 36_500 * 24 * 60 * 60)
@@ -70,7 +72,8 @@ fn replay(answers: [Answer], factors: Factors) -> Moment? {
     }
 
     due = answer.review.answered_at + Duration.from_seconds(Int(seconds))
-    previous = answer.review.answered_at
+    clock = answer.review.answered_at
+    reading = answer.stamp.reading
   }
 
   due

@@ -66,6 +66,15 @@ test "a due date that follows the other rule for overdue answers is caught" {
   expect audit.broken() == if overdue == shown_by { List<Rule>() } else { [Rule.replayed] }
 }
 
+test "an overdue gap that starts at a slow clock, and not at its timestamp, is caught" {
+  slow = Answer { ..answer_on(10, 0, :right), review: first.review }
+  answers = [slow, answer_on(13, 1, :right)]
+  due_day = each(19, 39)
+  var audit = audit_of(answers, each(EarlyRule.all), :gap)
+  audit.check_settled([showing(answers, due_day)])
+  expect audit.broken() == if due_day == 19 { List<Rule>() } else { [Rule.replayed] }
+}
+
 test "an overdue wrong answer that doesn't shorten the wait is caught" {
   answers = [first, answer_on(30, 1, :wrong)]
   var audit = audit_of(answers, overdue: :gap)

@@ -1,12 +1,7 @@
 # Notes
 
 ## Open questions about the spec
-- **May a wrong answer ever lengthen a wait?** Under `--overdue gap`, the ticket has a wrong answer's
-  factor multiply its gap. After a wait of 2.5 days and a gap of 30, that would leave 15 days, so
-  forgetting a card would put it off six times as long. SPEC.md and rule 6 say that a wrong answer
-  shortens the wait, and the ticket doesn't lift that. So the rule is kept: where wrong factor × gap
-  isn't shorter than the wait, the answer leaves one second less than the wait. Is that what you
-  want there, or should it shorten the wait by more, or be allowed to lengthen it?
+None.
 
 ## Rules that must always hold
 1. Devices that hold the same answers show me exactly the same due dates and histories, under any
@@ -22,7 +17,8 @@
 6. A right answer lengthens a card's wait by my factor and a wrong one shortens it by my other
    factor. Neither ever does the opposite. An early right answer under `--early earned` never
    shortens the wait, nor adds more than its gap earns. Under `--overdue gap`, an overdue answer's
-   factor multiplies its gap, but a wrong one still shortens the wait.
+   factor multiplies its gap, but a wrong one still leaves at least one second less than the wait,
+   down to the shortest.
 7. A history's last row has the due date that its device shows.
 8. An answer that isn't overdue changes the wait in the same way under either `--overdue` setting.
 9. From the same wait, an overdue answer never leaves a shorter one under `gap` than under `wait`.

@@ -1147,3 +1147,54 @@ test "an overdue gap starts at the previous timestamp, and an early one at the p
       """)
   })
 }
+
+// ---- Comments
+
+test "a comment after a step is no part of its card or its devices" with scenarios {
+  text = """
+    devices phone # mine
+    answer phone right gato
+    answer phone right C#
+    answer phone right number #1 # a card
+    wait 1d # the next day
+    answer phone wrong gato # forgot # again
+    history phone gato #
+    """
+
+  with_tool(() => {
+    result = play_with(text, "")
+    expect result == sound_run("""
+      History of "gato" on phone:
+      answered             device  grade  credit  wait         due
+      2027-01-01 00:00:00  phone   right  full    2d 12:00:00  2027-01-03 12:00:00
+      2027-01-02 00:00:00  phone   wrong  full    1d 06:00:00  2027-01-03 06:00:00
+
+      Due dates after a last sync, with the number of answers counted:
+      card       phone
+      C#         2027-01-03 12:00:00 (1)
+      gato       2027-01-03 06:00:00 (2)
+      number #1  2027-01-03 12:00:00 (1)
+
+      Answers:  4 saved, 0 interrupted by a crash
+      Merges:   0 made, 0 of them late, 0 repeats ignored
+      Messages: 0 sent, 0 lost, 0 repeated, 0 missed
+      Crashes:  0
+      """)
+  })
+}
+
+test "a step that a comment cuts short is a bad script" with scenarios {
+  with_tool(() => {
+    expect play_script("devices phone\nanswer phone right # gato\n") == CommandResult {
+      exit_code: 2,
+      stderr: "vocab-merge: line 2: expected `answer`, a device, `right` or `wrong`, and a card\n",
+    }
+  })
+}
+
+test "--history takes its card as it's spelled, even with a #" with scenarios {
+  with_tool(() => {
+    expect play_script("devices a\nanswer a right gato # mine", "--history 'gato # mine'").stdout
+      .contains("History of \"gato # mine\" on a:\nnew\n")
+  })
+}

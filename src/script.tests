@@ -60,3 +60,45 @@ test mistake_in {
   "devices a\nwait 100y\nwait 1s"  => (3, :too_long)
   "devices a\r\nwait 100y\r\n"     => none
 }
+
+const sample_lines: List<Text> = [
+  "devices a b",
+  "answer a right gato",
+  "answer b wrong buenos días",
+  "wait 2d",
+  "offline a",
+  "online a",
+  "clock a -3h",
+  "kill a",
+  "kill a while saving",
+  "cut-power b",
+  "cut-power b while saving",
+  "restart a",
+  "show",
+  "history a buenos días",
+]
+
+fn meaning_of(text: Str) -> (Script?, Invalid?) {
+  script = parse(text) catch invalid { return (none, invalid) }
+  (script, none)
+}
+
+test "a line means just what it would without its comment, even if that's a mistake" (
+  remark: Text,
+) {
+  words = sample_lines[each(0..sample_lines.size)].words().list()
+  kept = each(0..=words.size)
+  first_line = each("", "devices a b\n")
+  text = first_line + words[..kept].join(" ")
+
+  // The comment may hold the rest of the step, or any other text.
+  for comment in ["", " " + words[kept..].join(" "), "\t" + remark.replace("\n", " ")] {
+    expect meaning_of("{text} #{comment}\nshow") == meaning_of("{text}\nshow")
+  }
+}
+
+test "a # in a longer word is part of a name or a card, unless it begins the line" {
+  word = each("C#", "#1", "##", "a#b")
+  script = parse("#devices b\ndevices {word}\n  #show\nanswer {word} right number {word}")
+  expect script.names == [word] and script.steps == [:answer(0, :right, "number {word}")]
+}

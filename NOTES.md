@@ -59,8 +59,7 @@ None.
   intact line that it can't read. A damaged last line is taken for a torn write, and is dropped. So
   is damage up to the end of the file that leaves no newline, or no sign that a second line began.
 - Cards are told apart by their exact spelling, so "día" with its accent typed as a separate
-  character is another card. In a script, a run of spaces counts as one, and a `#` after the start of
-  a line is part of the card or name.
+  character is another card. In a script, a run of spaces counts as one.
 - In a script, an answer on a device that's down is not given, and `--detail events` says so.
 - A message counts as missed if its device is offline or down, or crashes while saving from it. The
   answer that was being saved may survive, and then isn't counted as a merge.

@@ -26,7 +26,9 @@ once. The report then has each device's due dates, some totals, and a verdict on
 `[reading +counter device]`, and `--detail messages` adds the traffic. The same options give the same
 run. The exit code is 0 if every rule held, 1 if one broke, and 2 for a bad option or script.
 
-A script for `play` has one step on each line, and `#` begins a comment line. Only `wait` takes time.
+A script for `play` has one step on each line. Only `wait` takes time. A `#` that's a word by itself,
+or that begins a line, starts a comment, which runs to the end of the line. What's before it has to
+be a whole step. Any other `#` is part of its word, so `C#` and `number #1` are cards.
 
 | Step | What it does |
 |-|-|

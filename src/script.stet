@@ -38,8 +38,8 @@ const byte_order_mark = "\u{feff}"
 pub fn parse(text: Str) -> Script {
   var names = List<Text>(), steps = List<Step>(), length = 0s
   for index, line in text.trim_prefix(byte_order_mark).lines() {
-    words = line.words().list()
-    if words.is_empty() or words[0].starts_with("#") { continue }
+    words = words_before_comment(line)
+    if words.is_empty() { continue }
 
     {
       if names.is_empty() {
@@ -57,6 +57,17 @@ pub fn parse(text: Str) -> Script {
 
   if names.is_empty() { fail Invalid { line_number: 1, problem: :no_devices } }
   Script { names, steps }
+}
+
+// A comment begins at a `#` that's a word by itself, or that begins the line.
+fn words_before_comment(line: Str) -> List<Str> {
+  var words = List<Str>()
+  for word in line.words() {
+    if word == "#" or words.is_empty() and word.starts_with("#") { break }
+    words.push(word)
+  }
+
+  words
 }
 
 fn parse_devices(words: [Str]) -> List<Text> {

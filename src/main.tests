@@ -1198,3 +1198,82 @@ test "--history takes its card as it's spelled, even with a #" with scenarios {
       .contains("History of \"gato # mine\" on a:\nnew\n")
   })
 }
+
+// ---- Answers that survive a crash
+
+test "a restart says which answer it recovered, from a merge or from a save" with scenarios {
+  text = """
+    devices phone laptop
+    answer phone right gato
+    kill laptop while saving
+    wait 1h
+    restart laptop
+    kill phone while saving
+    answer phone right perro
+    restart phone
+    answer phone right perro
+    """
+
+  with_tool(() => {
+    result = play_with(text, "--detail events")
+    expect result == sound_run("""
+      2027-01-01 00:00:00  phone saves "gato" right [2027-01-01 00:00:00 +0 phone]
+      2027-01-01 01:00:00  laptop is interrupted while merging an offer of 1 answer from phone
+      2027-01-01 01:00:00  laptop crashes
+      2027-01-01 01:00:00  laptop restarts
+      2027-01-01 01:00:00  laptop recovers "gato" right [2027-01-01 00:00:00 +0 phone]
+      2027-01-01 01:00:00  phone is interrupted while saving "perro" right
+      2027-01-01 01:00:00  phone crashes
+      2027-01-01 01:00:00  phone restarts
+      2027-01-01 01:00:00  phone recovers "perro" right [2027-01-01 01:00:00 +0 phone]
+      2027-01-01 01:00:00  phone saves "perro" right [2027-01-01 01:00:00 +1 phone]
+      2027-01-01 01:00:00  laptop merges "perro" right [2027-01-01 01:00:00 +0 phone]
+      2027-01-01 01:00:00  laptop merges "perro" right [2027-01-01 01:00:00 +1 phone]
+
+      Due dates after a last sync, with the number of answers counted:
+      card   phone                    laptop
+      gato   2027-01-03 12:00:00 (1)  2027-01-03 12:00:00 (1)
+      perro  2027-01-07 07:00:00 (2)  2027-01-07 07:00:00 (2)
+
+      Answers:  2 saved, 1 interrupted by a crash, 1 of them recovered
+      Merges:   2 made, 0 of them late, 0 repeats ignored
+      Messages: 8 sent, 0 lost, 0 repeated, 2 missed
+      Crashes:  2
+      """)
+  })
+}
+
+test "a restart for the last sync says what it recovered, and only the first to find it does"
+    with scenarios {
+  text = """
+    devices phone
+    kill phone while saving
+    answer phone right gato
+    kill phone while saving
+    restart phone
+    """
+
+  with_tool(() => {
+    output = play_with(text + each("", "\nrestart phone\nkill phone"), "--detail events").stdout
+    expect output.count(" recovers ") == 1 and output.contains("""
+      2027-01-01 00:00:00  phone restarts
+      2027-01-01 00:00:00  phone recovers "gato" right [2027-01-01 00:00:00 +0 phone]
+      """)
+    expect output.contains("\nAnswers:  0 saved, 1 interrupted by a crash, 1 of them recovered\n")
+  })
+}
+
+test "the totals say whether an answer survived a power cut, even if it didn't" with scenarios {
+  text = "devices phone\ncut-power phone while saving\nanswer phone right gato"
+  with_tool(() => {
+    var outcomes = Set<Int>()
+    for seed in 0..12 {
+      output = play_with(text, "--seed {seed}").stdout
+      counted = output.count("\ngato ")
+      expect output.contains(" 1 interrupted by a crash, {counted} of them recovered\n")
+      outcomes.add(counted)
+    }
+
+    expect outcomes == Set.of([0, 1])
+  })
+}

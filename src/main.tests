@@ -2,6 +2,7 @@
 import time
 import server/scenarios { CommandResult, run_command, write_file }
 import ./journal { Storage }
+import ./sim/world { Crash }
 
 fn with_tool(scene: fn()) { scenarios.run(main, autostart: false, scene) }
 
@@ -1276,4 +1277,74 @@ test "the totals say whether an answer survived a power cut, even if it didn't" 
 
     expect outcomes == Set.of([0, 1])
   })
+}
+
+type Name = phone | laptop
+
+type ScriptStep =
+  | answer(Name)
+  | wait_an_hour
+  | set_online(Name, Bool)
+  | crash(Name, Crash)
+  | crash_while_saving(Name, Crash)
+  | restart(Name)
+
+type ScriptSteps = List<ScriptStep> where it.size <= 40
+
+table crash_word(crash: Crash) -> Str {
+  :kill      => "kill"
+  :power_cut => "cut-power"
+}
+
+// Returns the events and the report of these steps, on a network with faults.
+fn played_output(steps: [ScriptStep], seed: Int) -> Text {
+  lines: List<Text> = steps.map(step => match step {
+    :answer(name) => "answer {name} right gato"
+    :wait_an_hour => "wait 1h"
+    :set_online(name, is_online) => if is_online { "online {name}" } else { "offline {name}" }
+    :crash(name, crash) => "{crash_word(crash)} {name}"
+    :crash_while_saving(name, crash) => "{crash_word(crash)} {name} while saving"
+    :restart(name) => "restart {name}"
+  })
+
+  write_file("script", "devices phone laptop\n" + lines.join("\n"))
+  result = run_command("play script --delay 20m --detail events --seed {seed}")
+  expect result.exit_code == 0
+  result.stdout
+}
+
+// Expects the totals, and each device's events, to tell of just the answers that it counts.
+fn expect_answers_are_accounted_for(output: Str) {
+  recovered = if output.contains(" of them recovered") {
+    total_of("of them recovered", output)
+  } else {
+    0
+  }
+
+  for name in Name.all {
+    // Each cell of the due dates ends with its count, as in "(3)".
+    counted = output.lines()
+      .filter(line => line.starts_with("gato ") or line.starts_with("word-"))
+      .sum(
+        row => row.words().list()[3 + 3 * Int(name)].trim_chars(brackets).to_int()
+          else panic("it's a count")
+      )
+    expect counted == total_of("saved", output) + recovered
+    expect counted == ["saves", "merges", "recovers"].sum(verb => output.count("  {name} {verb} "))
+  }
+}
+
+const brackets = ascii_set("()")
+
+test "each device counts just the answers that a script's report tells of" (
+  steps: ScriptSteps,
+  seed: Int,
+) with scenarios {
+  with_tool(() => expect_answers_are_accounted_for(played_output(steps, seed)))
+}
+
+test "each device counts just the answers that a made-up run's report tells of" (seed: Int)
+    with scenarios {
+  options = "--devices 2 --days 5 --crashes 100 --recall 30 --detail events --seed {seed}"
+  with_tool(() => expect_answers_are_accounted_for(simulated_output(options)))
 }

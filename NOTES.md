@@ -24,6 +24,7 @@ None.
 9. From the same wait, an overdue answer never leaves a shorter one under `gap` than under `wait`.
 10. From the same wait, an answer never leaves a longer one than it would if every gap started at the
     previous answer's own clock. It never gets credit for time before an earlier answer's timestamp.
+11. After the last sync, each device counts exactly the answers that the totals call saved or recovered.
 
 ## Other rules that a user would notice
 - The factors, `--early` and `--overdue` are one setting for all the devices, fixed for a run, and

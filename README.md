@@ -26,6 +26,12 @@ once. The report then has each device's due dates, some totals, and a verdict on
 `[reading +counter device]`, and `--detail messages` adds the traffic. The same options give the same
 run. The exit code is 0 if every rule held, 1 if one broke, and 2 for a bad option or script.
 
+An answer that a crash interrupts may still have reached the disk. If a device restarts with an answer
+that it didn't hold when it went down, its next event says that it `recovers` it. The totals then read
+`1 saved, 1 interrupted by a crash, 1 of them recovered`, as they do whenever an answer was interrupted.
+That leaves out an answer that was recovered from a merge. Each device ends up counting just the
+answers that were saved or recovered.
+
 A script for `play` has one step on each line. Only `wait` takes time. A `#` that's a word by itself,
 or that begins a line, starts a comment, which runs to the end of the line. What's before it has to
 be a whole step. Any other `#` is part of its word, so `C#` and `number #1` are cards.
@@ -176,6 +182,7 @@ Saving and syncing:
 - That syncs go on being tried, so that every answer reaches every device once they can talk.
 - The simulator, scripts, options and report, including the printing of due dates and histories. Each
   option is tested to cause the fault that it names.
+- That each device ends up counting just the answers that the totals call saved or recovered.
 - The total of early answers, and that asking for a history changes nothing in a run.
 
 ## What's checked as it runs

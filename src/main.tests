@@ -135,6 +135,7 @@ test "the trace tells of a crash in the middle of a save" with scenarios {
       card  a  b
 
       2027-01-01 00:00:00  a restarts
+      2027-01-01 00:00:00  a recovers "gato" right [2026-12-31 22:30:00 +0 a]
       2027-01-01 00:00:00  a loses power
       2027-01-01 00:00:00  a restarts
       2027-01-01 00:00:00  b goes online
@@ -424,7 +425,7 @@ test "the total of early answers counts one that survived a crash, and each just
 
   with_tool(() => {
     output = play_script(text, "--early earned").stdout
-    expect output.contains("\nAnswers:  2 saved, 1 interrupted by a crash\n")
+    expect output.contains("\nAnswers:  2 saved, 1 interrupted by a crash, 1 of them recovered\n")
     expect output.contains("\nEarly:    1 of 3 right answers\n")
   })
 }

@@ -16,6 +16,7 @@ pub type Detail = totals | events | messages
 type Totals {
   saved: Int = 0,
   interrupted: Int = 0,
+  recovered: Int = 0,
   merged: Int = 0,
   late: Int = 0,
   repeats_ignored: Int = 0,
@@ -35,7 +36,7 @@ pub fn Reporter.new(take names: List<Text>, detail: Detail) -> Reporter {
 
 pub Reporter is Observer {
   fn note(edit self, at: Moment, id: DeviceId, event: Event) {
-    @totals.count(event)
+    @totals.count(id, event)
     if @detail is :totals { return }
     for line in @describe(event) {
       Console.print(printf.replace_control_chars("{date_and_time(at)}  {@names[id]} {line}"))
@@ -43,10 +44,12 @@ pub Reporter is Observer {
   }
 }
 
-fn Totals.count(edit self, event: Event) {
+fn Totals.count(edit self, id: DeviceId, event: Event) {
   match event {
     :answered(_) => @saved += 1
     :interrupted(_) => @interrupted += 1
+    // Any other was in an interrupted merge, and is counted for the device that it was given on.
+    :recovered(answer) => if answer.stamp.device == id { @recovered += 1 }
     :sent(_, _, fate) => {
       @sent += 1
       if fate is :lost { @lost += 1 }
@@ -95,6 +98,7 @@ fn Reporter.describe(self, event: Event) -> List<Text> {
     :crashed(:kill) => ["crashes"]
     :crashed(:power_cut) => ["loses power"]
     :restarted => ["restarts"]
+    :recovered(answer) => ["recovers {@answer_text(answer)}"]
   }
 }
 
@@ -122,8 +126,9 @@ fn message_text(message: Message) -> Text {
 
 pub fn Reporter.totals_text(self) -> Text {
   totals = @totals
+  recovered = if totals.interrupted > 0 { ", {totals.recovered} of them recovered" } else { "" }
   """
-    Answers:  {totals.saved} saved, {totals.interrupted} interrupted by a crash
+    Answers:  {totals.saved} saved, {totals.interrupted} interrupted by a crash{recovered}
     Merges:   {totals.merged} made, {totals.late} of them late, {totals.repeats_ignored} repeats ignored
     Messages: {totals.sent} sent, {totals.lost} lost, {totals.repeated} repeated, {totals.missed} missed
     Crashes:  {totals.crashes}

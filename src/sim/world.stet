@@ -1,6 +1,7 @@
 // Devices, their disks and clocks, and the network between them, in simulated time. Every choice
 // comes from the seed, so a run repeats exactly.
 import random { Rng }
+import /src/collection { Counts }
 import /src/device { Device, Merged, Message }
 import /src/history { Answer, Review }
 import /src/journal { Damaged, Storage, StorageFailed }
@@ -32,17 +33,18 @@ pub type Event =
   | clock_set(Duration)
   | crashed(Crash)
   | restarted
+  | recovered(Answer)  // The device restarted with this, and hadn't held it when it went down.
 
 // Is told of each thing that happens, with the true time and the device that it happens to.
 pub port Observer {
   note(at: Moment, device: DeviceId, event: Event)
 }
 
-// A device that's down keeps what it last showed, only so that the audit can check its restart.
-type Status = running(Device) | down(View)
+// A device that's down keeps what it last showed and held, only to compare its restart with.
+type Status = running(Device) | down(View, Counts)
 
 type Node {
-  status: Status = :down(View()),
+  status: Status = :down(View(), Counts()),
   disk: Disk = Disk(),
   is_online: Bool = true,
   clock_error: Duration = 0s,
@@ -147,7 +149,7 @@ fn World.bring_down(edit self, id: DeviceId, crash: Crash) {
   if node.status is :running(running) {
     view = view_of(running)
     @audit.check_device(id, view)
-    node.status = :down(view)
+    node.status = :down(view, running.collection.counts())
   }
 
   if crash is :power_cut { node.disk.cut_power(edit @rng) }
@@ -163,7 +165,7 @@ pub fn World.plan_crash(edit self, id: DeviceId, crash: Crash?) {
 // Makes a planned crash come now, if there is one. A device that's down crashes as it restarts.
 pub fn World.hasten_crash(edit self, id: DeviceId) {
   crash = @nodes[id].coming_crash else return
-  if @nodes[id].status is :down(_) { return @restart(id) }
+  if @nodes[id].status is :down(_, _) { return @restart(id) }
   @plan_crash(id, none)
   @crash(id, crash)
 }
@@ -176,22 +178,26 @@ fn World.crash_as_planned(edit self, id: DeviceId) {
 // Does nothing to a device that's running.
 pub fn World.restart(edit self, id: DeviceId) {
   if @nodes[id].status is :running(_) { return }
-  if @boot(id) { Observer.note(@now, id, :restarted) } else { @crash_as_planned(id) }
+  recovered = @boot(id) else return @crash_as_planned(id)
+  Observer.note(@now, id, :restarted)
+  for answer in recovered { Observer.note(@now, id, :recovered(answer)) }
 }
 
-// Returns false if the disk failed.
-fn World.boot(edit self, id: DeviceId) -> Bool {
+// Returns the answers that the device didn't hold when it went down, or none if the disk failed.
+fn World.boot(edit self, id: DeviceId) -> List<Answer>? {
   edit node = @nodes[id]
   started = with Storage = edit node.disk { Device.start(id, @factors) } catch failure {
     match failure {
-      StorageFailed(_) => return false
+      StorageFailed(_) => return none
       Damaged(_) => panic("a crash can only tear a journal's last line")
     }
   }
 
-  if node.status is :down(before) { @audit.check_restart(id, before, view_of(started)) }
+  :down(shown, held) = node.status else panic("only a device that's down is started")
+  @audit.check_restart(id, shown, view_of(started))
+  recovered = started.collection.missing_from(held)
   node.status = :running(started)
-  true
+  recovered
 }
 
 // ---- Time and messages

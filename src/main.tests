@@ -1349,3 +1349,54 @@ test "each device counts just the answers that a made-up run's report tells of" 
   options = "--devices 2 --days 5 --crashes 100 --recall 30 --detail events --seed {seed}"
   with_tool(() => expect_answers_are_accounted_for(simulated_output(options)))
 }
+
+// ---- Skipped steps
+
+test "the totals end with the steps that were skipped" with scenarios {
+  text = """
+    devices phone laptop
+    kill phone
+    answer phone right gato
+    restart phone
+    cut-power laptop while saving
+    kill laptop while saving
+    answer laptop right gato
+    kill phone while saving
+    """
+
+  with_tool(() => {
+    result = play_with(text, "--early earned")
+    expect result == sound_run("""
+      Due dates after a last sync, with the number of answers counted:
+      card  phone                    laptop
+      gato  2027-01-03 12:00:00 (1)  2027-01-03 12:00:00 (1)
+
+      Answers:  0 saved, 1 interrupted by a crash, 1 of them recovered
+      Merges:   1 made, 0 of them late, 0 repeats ignored
+      Messages: 2 sent, 0 lost, 0 repeated, 0 missed
+      Crashes:  2
+      Early:    0 of 1 right answers
+      Skipped:  1 of 2 answers, 2 of 3 crashes while saving
+      """)
+  })
+}
+
+test "the total of skipped steps keeps its words, whichever kind was skipped" with scenarios {
+  (steps, counts) = each(
+    ("answer laptop right gato\nkill phone while saving", "0 of 1 answers, 1 of 1"),
+    ("kill phone\nanswer phone right gato", "1 of 1 answers, 0 of 0"),
+    ("kill phone while saving\nkill phone", "0 of 0 answers, 1 of 1"),
+  )
+
+  with_tool(() => {
+    result = play_script("devices phone laptop\n{steps}")
+    expect result.exit_code == 0
+    expect result.stdout.contains("\nSkipped:  {counts} crashes while saving\n\nok ")
+  })
+}
+
+test "a made-up run has no steps to skip" with scenarios {
+  with_tool(() => {
+    expect not simulated_output("--days 10 --crashes 100").contains("Skipped:")
+  })
+}

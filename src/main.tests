@@ -1400,3 +1400,34 @@ test "a made-up run has no steps to skip" with scenarios {
     expect not simulated_output("--days 10 --crashes 100").contains("Skipped:")
   })
 }
+
+test "each answer and each crash while saving either happens or is counted as skipped" (
+  drawn: ScriptSteps,
+  seed: Int,
+) with scenarios {
+  // The script's other crashes are of the other kind, so that the events tell them apart.
+  (planned, other, event) = each(
+    (Crash.kill, Crash.power_cut, " crashes\n"),
+    (Crash.power_cut, Crash.kill, " loses power\n"),
+  )
+  steps: List<ScriptStep> = drawn.map(step => match step {
+    :crash(name, _) => :crash(name, other)
+    :crash_while_saving(name, _) => :crash_while_saving(name, planned)
+    else => step
+  })
+
+  answers = steps.count(step => step is :answer(_))
+  crashes = steps.count(step => step is :crash_while_saving(_, _))
+  with_tool(() => {
+    output = played_output(steps, seed)
+    not_given = answers - total_of("saved", output) - total_of("interrupted", output)
+    never_came = crashes - output.count(event)
+    if not_given == 0 and never_came == 0 {
+      expect not output.contains("Skipped:")
+    } else {
+      expect output.contains(
+        "\nSkipped:  {not_given} of {answers} answers, {never_came} of {crashes} crashes while saving\n"
+      )
+    }
+  })
+}

@@ -61,7 +61,10 @@ None.
   is damage up to the end of the file that leaves no newline, or no sign that a second line began.
 - Cards are told apart by their exact spelling, so "día" with its accent typed as a separate
   character is another card. In a script, a run of spaces counts as one.
-- In a script, an answer on a device that's down is not given, and `--detail events` says so.
+- In a script, an answer on a device that's down is not given, and `--detail events` says so. A
+  `while saving` crash stays planned through any other crash, and then comes at the restart. One
+  that's replaced or called off has no event. `Skipped:` counts only these two kinds of step, and not
+  a `kill` of a device that's down, or a `restart` of one that's running.
 - A message counts as missed if its device is offline or down, or crashes while saving from it. The
   answer that was being saved may survive, and then isn't counted as a merge.
 - In a made-up run, a device crashes at most once a day. A script can crash it more often.

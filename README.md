@@ -49,6 +49,12 @@ be a whole step. Any other `#` is part of its word, so `C#` and `number #1` are 
 | `show` | Prints each device's due dates |
 | `history phone buenos días` | Prints what that device holds for the card now, or `down` or `new` |
 
+An `answer` is skipped if its device is down. A crash `while saving` is skipped if another replaces
+it, or if it's still to come at the last sync. If any of these was skipped, the totals end with a line
+that says so, though the exit code is the same:
+
+    Skipped:  1 of 2 answers, 2 of 3 crashes while saving
+
 ## Early answers
 
 Devices that are apart each ask for the same card. By default (`--early full`), every right answer

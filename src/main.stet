@@ -142,6 +142,10 @@ fn run(options: Options, names: [Text], story: Story) -> u8 {
   if options.history is some(card) { print_history(simulated, names, 0, card) }
   Console.print(reporter.totals_text())
   if options.early is :earned { Console.print(report.early_total_text(first.collection)) }
+  if story is :scripted(written) and reporter.skipped_text(written.steps) is some(line) {
+    Console.print(line)
+  }
+
   Console.print("")
   Console.print(report.verdict(names, violations))
   if violations.is_empty() { 0 } else { 1 }

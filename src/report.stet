@@ -7,6 +7,7 @@ import ./collection { Collection }
 import ./device { Message }
 import ./history { Answer, Review, Row }
 import ./schedule { Wait }
+import ./script { Step }
 import ./sim/audit { Rule, View, Violation }
 import ./sim/world { Event, Observer }
 import ./stamp { DeviceId }
@@ -25,6 +26,8 @@ type Totals {
   repeated: Int = 0,
   missed: Int = 0,
   crashes: Int = 0,
+  not_answered: Int = 0,
+  crashes_called_off: Int = 0,
 }
 
 // Counts a run's events, and prints as many of them as `detail` asks for.
@@ -62,7 +65,9 @@ fn Totals.count(edit self, id: DeviceId, event: Event) {
     }
     :missed(_, _) | :merge_interrupted(_, _) => @missed += 1
     :crashed(_) => @crashes += 1
-    :not_answered(_) | :went_online | :went_offline | :clock_set(_) | :restarted => {}
+    :not_answered(_) => @not_answered += 1
+    :crash_called_off => @crashes_called_off += 1
+    :went_online | :went_offline | :clock_set(_) | :restarted => {}
   }
 }
 
@@ -97,6 +102,7 @@ fn Reporter.describe(self, event: Event) -> List<Text> {
     }
     :crashed(:kill) => ["crashes"]
     :crashed(:power_cut) => ["loses power"]
+    :crash_called_off => []
     :restarted => ["restarts"]
     :recovered(answer) => ["recovers {@answer_text(answer)}"]
   }
@@ -145,6 +151,16 @@ pub fn early_total_text(held: Collection) -> Text {
   }
 
   "Early:    {early} of {right} right answers"
+}
+
+// The line that ends the totals of a script's run, or none if it skipped none of these steps.
+pub fn Reporter.skipped_text(self, steps: [Step]) -> Text? {
+  if @totals.not_answered == 0 and @totals.crashes_called_off == 0 { return none }
+
+  answers = steps.count(step => step is :answer(_, _, _))
+  crashes = steps.count(step => step is :crash_while_saving(_, _))
+  "Skipped:  {@totals.not_answered} of {answers} answers, "
+    + "{@totals.crashes_called_off} of {crashes} crashes while saving"
 }
 
 // Has a row for each card and a column for each device. A device that's down has no view.

@@ -32,6 +32,7 @@ pub type Event =
   | went_offline
   | clock_set(Duration)
   | crashed(Crash)
+  | crash_called_off  // A crash that was planned for the middle of a save won't come there.
   | restarted
   | recovered(Answer)  // The device restarted with this, and hadn't held it when it went down.
 
@@ -156,8 +157,10 @@ fn World.bring_down(edit self, id: DeviceId, crash: Crash) {
   Observer.note(@now, id, :crashed(crash))
 }
 
-// Makes the device crash in the middle of its next save, or with none, calls that off.
+// Makes the device crash in the middle of its next save, or with none, not crash. Either calls off
+// a crash that's still to come.
 pub fn World.plan_crash(edit self, id: DeviceId, crash: Crash?) {
+  if @nodes[id].coming_crash is not none { Observer.note(@now, id, :crash_called_off) }
   @nodes[id].coming_crash = crash
   @nodes[id].disk.set_next_sync_failing(crash is not none)
 }

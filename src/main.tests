@@ -1431,3 +1431,38 @@ test "each answer and each crash while saving either happens or is counted as sk
     }
   })
 }
+
+// ---- Sizes
+
+test "more devices or cards than can run are refused by name" with scenarios {
+  (option, value) = each(
+    ("--cards", 1_000_001),
+    ("--devices", 1001),
+    ("--cards", 4_294_967_295),
+    ("--devices", 100_000_000),
+  )
+  with_tool(() => {
+    result = run_command("simulate {option} {value}")
+    expect result.exit_code == 2 and result.stdout == "" and result.stderr.contains(option)
+  })
+}
+
+test "the help gives the most devices and cards" with scenarios {
+  with_tool(() => {
+    help = run_command("simulate --help").stdout
+    expect help.contains("how many devices the learner has (1 to 1000)")
+    expect help.contains("how many cards there are (1 to 1000000)")
+  })
+}
+
+test "a script can name 1,000 devices and no more" with scenarios {
+  (count, mistake) = each(
+    (1000, "line 2: no device has that name"),
+    (1001, "line 1: a script can have up to 1,000 devices"),
+  )
+  names = List.filled_by(count, i => "d{i}").join(" ")
+  with_tool(() => {
+    expect play_script("devices {names} # and a comment\nkill nobody")
+      == CommandResult { exit_code: 2, stderr: "vocab-merge: {mistake}\n" }
+  })
+}

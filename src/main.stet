@@ -63,10 +63,9 @@ const first_device_names: List<Text> = ["phone", "laptop", "tablet"]
 
 fn simulate(options: Options, chosen: Simulate) -> u8 {
   names = List.filled_by(chosen.devices, i => copy first_device_names.get(i) else "device-{i + 1}")
-  digits = "{chosen.cards}".size
   plan = Plan {
     days: chosen.days,
-    cards: List.filled_by(chosen.cards, i => "word-{(i + 1).zero_pad(digits)}"),
+    cards: learner.card_names(chosen.cards),
     sitting: chosen.sitting,
     recall: chosen.recall,
     offline: chosen.offline,

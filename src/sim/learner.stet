@@ -6,6 +6,14 @@ import /src/stamp { DeviceId }
 import ./network { Percent, Span, happens }
 import ./world { Crash, World }
 
+// A plan holds the name of every card.
+pub type CardCount = Int where 1 <= it <= 1_000_000
+
+pub fn card_names(count: CardCount) -> List<Text> {
+  digits = "{count}".size
+  List.filled_by(count, i => "word-{(i + 1).zero_pad(digits)}")
+}
+
 pub data Plan {
   days: Size,
   cards: List<Text>,

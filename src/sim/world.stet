@@ -15,6 +15,9 @@ import ./network { Fate, Faults, Network, Packet }
 pub const start_time = Moment.from_seconds(1_798_761_600)
 const sync_interval = 1h
 
+// The last sync has a hello in flight for each pair of devices, so memory grows as their square.
+pub type DeviceCount = Int where 1 <= it <= 1000
+
 pub data Settings { seed: Int, factors: Factors, faults: Faults }
 
 // When the app is killed, what it wrote but didn't sync stays in the disk's cache.
@@ -63,7 +66,7 @@ pub type World {
   rng: Rng,
 }
 
-pub fn World.new(device_count: Size, settings: Settings) -> World {
+pub fn World.new(device_count: DeviceCount, settings: Settings) -> World {
   var world = World {
     now: start_time,
     audit: Audit(settings.factors),

@@ -24,7 +24,9 @@ once. The report then has each device's due dates, some totals, and a verdict on
 
 `--detail events` also prints each answer, merge and crash, with timestamps written as
 `[reading +counter device]`, and `--detail messages` adds the traffic. The same options give the same
-run. The exit code is 0 if every rule held, 1 if one broke, and 2 for a bad option or script.
+run. The exit code is 0 if every rule held, 1 if one broke, and 2 for a bad option or script. A run
+can have up to 1,000 devices and 1,000,000 cards. Every device holds every answer, so a long or busy
+run on many devices can still run out of memory.
 
 An answer that a crash interrupts may still have reached the disk. If a device restarts with an answer
 that it didn't hold when it went down, its next event says that it `recovers` it. The totals then read
@@ -38,7 +40,7 @@ be a whole step. Any other `#` is part of its word, so `C#` and `number #1` are 
 
 | Step | What it does |
 |-|-|
-| `devices phone laptop` | Names the devices, which start online. It has to come first |
+| `devices phone laptop` | Names up to 1,000 devices, which start online. It has to come first |
 | `answer phone right buenos días` | Answers a card, `right` or `wrong` |
 | `wait 2d` | Lets time pass. Devices sync on each hour |
 | `offline phone`, `online phone` | Disconnects or reconnects a device |

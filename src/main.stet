@@ -5,9 +5,9 @@ import ./journal { Journal, Storage }
 import ./report { Detail, Reporter }
 import ./schedule { EarlyRule, Factors, OverdueRule, RightFactor, WrongFactor }
 import ./script { Script }
-import ./sim/learner { Plan }
+import ./sim/learner { CardCount, Plan }
 import ./sim/network { Faults, Percent, Span }
-import ./sim/world { Observer, Settings, World }
+import ./sim/world { DeviceCount, Observer, Settings, World }
 import ./stamp { DeviceId }
 
 // The journal's claims would say little if other code could write its file.
@@ -36,14 +36,14 @@ type Count = Int where 1 <= it <= 4_294_967_295
 type Days = Int where 0 <= it <= 36_500
 
 data Simulate {
-  devices: Count = 3,     // how many devices the learner has
-  cards: Count = 12,      // how many cards there are
-  days: Days = 30,        // how long the run is
-  sitting: Count = 10,    // the most cards that are answered in one sitting
-  recall: Percent = 70,   // the percentage of answers that are right
-  offline: Percent = 50,  // the percentage of the time that a device is offline
-  crashes: Percent = 20,  // the percent chance that a device crashes in a day
-  skew: Span = 6h,        // how far a clock may be ahead or behind
+  devices: DeviceCount = 3,  // how many devices the learner has
+  cards: CardCount = 12,     // how many cards there are
+  days: Days = 30,           // how long the run is
+  sitting: Count = 10,       // the most cards that are answered in one sitting
+  recall: Percent = 70,      // the percentage of answers that are right
+  offline: Percent = 50,     // the percentage of the time that a device is offline
+  crashes: Percent = 20,     // the percent chance that a device crashes in a day
+  skew: Span = 6h,           // how far a clock may be ahead or behind
 }
 
 Options is cli.Cli {

@@ -2,7 +2,7 @@
 import time
 import ./schedule { Grade }
 import ./sim/network { longest_span }
-import ./sim/world { Crash }
+import ./sim/world { Crash, DeviceCount }
 import ./stamp { DeviceId }
 
 pub type Step =
@@ -21,6 +21,7 @@ pub type Script { pub readonly names: List<Text>, pub readonly steps: List<Step>
 
 pub table Problem | message: LogLine {
   no_devices      | "a script has to begin with `devices` and at least one name"
+  many_devices    | "a script can have up to 1,000 devices"
   repeated_device | "two devices have the same name"
   unknown_device  | "no device has that name"
   unknown_step    | "expected a step, such as `answer phone right gato`, `wait 2d` or `show`"
@@ -73,6 +74,7 @@ fn words_before_comment(line: Str) -> List<Str> {
 fn parse_devices(words: [Str]) -> List<Text> {
   ["devices", _, ..] = words else fail Problem.no_devices
   names = words[1..].map(word => Text(word))
+  if DeviceCount.of(names.size) is none { fail Problem.many_devices }
   if Set.of(names).size < names.size { fail Problem.repeated_device }
   names
 }

@@ -197,6 +197,8 @@ pub proof fn no_credit_for_time_before_a_stamp(past: History, earlier: Size, lat
 
   before = past.rows()[later - 1].wait
   gaps = last_gaps(past.answers[..later + 1])
+
+  // Readings never fall along a history, so the gap from the previous stamp is the shortest.
   prove past.answers[earlier].stamp.reading <= past.answers[later - 1].stamp.reading
   prove gaps.from_stamp is some(gap) and gap <= since
   prove past.rows()[later].wait

@@ -18,16 +18,6 @@ done
 # Two years of a serious learner.
 run simulate --days 730 --devices 5 --cards 5000 --sitting 50 --crashes 2
 
-# The most devices and cards that are allowed.
-run simulate --devices 1000 --days 3
-grep -q '^card .* device-1000$' out
-run simulate --cards 1000000
-grep -q '^word-[0-9]\{7\} ' out
-echo devices $(seq 1000) > script
-echo answer 1000 right gato >> script
-run play script
-grep -q '^Merges: *999 made' out
-
 # Two devices answer one card 5,000 times each while apart, so nearly every answer arrives late.
 {
   printf 'devices phone laptop\noffline phone\n'

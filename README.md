@@ -150,11 +150,12 @@ Waits, which always stay between the shortest and the longest:
   at least a second off the wait, down to the shortest.
 - From the same wait, an overdue answer never leaves a shorter one under `gap` than under `wait`, and
   any other answer leaves the same under both.
-- A slow clock on one answer can't put the card off at a later one. No answer leaves more than the
-  right factor times the longer of the wait before it and the time since any earlier answer's
-  timestamp, rounded up.
+- No answer gets credit for time before the timestamp of one of the card's earlier answers, however
+  slow that answer's own clock was. It leaves at most the right factor times the longer of the wait
+  before it and the time from that timestamp to its own clock, rounded up.
 - From the same wait, starting an overdue gap at the previous timestamp never leaves a longer wait
-  than starting it at the previous answer's own clock would.
+  than starting it at the previous answer's own clock would. That uses the rule above that a stamp is
+  never behind its own answer's clock.
 
 Saving and syncing:
 - Giving an answer adds that answer and no other. A message adds only answers that were in it. A
@@ -191,6 +192,7 @@ Saving and syncing:
 - The simulator, scripts, options and report, including the printing of due dates and histories. Each
   option is tested to cause the fault that it names.
 - That each device ends up counting just the answers that the totals call saved or recovered.
+- That `Skipped:` counts just the answers and the crashes while saving that didn't happen.
 - The total of early answers, and that asking for a history changes nothing in a run.
 
 ## What's checked as it runs

@@ -81,3 +81,7 @@ which an owner could fairly want. The scripts are written as above.
 12. **A crash that a script asks for can be dropped without a word.** In `answer laptop right gato; kill
     phone while saving`, the phone's next save is in the last sync, which calls the crash off, so the
     report has `Crashes:  0`. A second `while saving` step also replaces one that's still to come.
+
+## Since those reviews
+The owner has settled 2, which stays as it is. 8, 10, 11 and 12 are mended as the owner asked, and so
+is 7, apart from the two spellings of "día". 1, 3 to 6 and 9 are still open.

@@ -23,7 +23,8 @@ None.
 8. An answer that isn't overdue changes the wait in the same way under either `--overdue` setting.
 9. From the same wait, an overdue answer never leaves a shorter one under `gap` than under `wait`.
 10. From the same wait, an answer never leaves a longer one than it would if every gap started at the
-    previous answer's own clock. It never gets credit for time before an earlier answer's timestamp.
+    previous answer's own clock. Nor does it leave more than the right factor times the longer of the
+    wait before it and the time since an earlier answer's timestamp, rounded up.
 11. After the last sync, each device counts exactly the answers that the totals call saved or recovered.
 
 ## Other rules that a user would notice
@@ -56,9 +57,10 @@ None.
 - Of two answers with the same reading and counter, the one from the device named first comes first.
 - Factors have up to three decimal places. The right one is above 1, and the wrong one is from 0 to
   below 1. Waits are whole seconds, rounded up after a right answer and down after a wrong one.
-- A device refuses to start if its journal has a gap, a repeat, a damaged line before the last, or an
-  intact line that it can't read. A damaged last line is taken for a torn write, and is dropped. So
-  is damage up to the end of the file that leaves no newline, or no sign that a second line began.
+- A device refuses to start if its journal has a repeat, a damaged line before the last, or an intact
+  line that it can't read. It refuses a gap only if a later line has an answer from the same device.
+  A damaged last line is taken for a torn write, and is dropped. So is damage up to the end of the
+  file that leaves no newline, or no sign that a second line began.
 - Cards are told apart by their exact spelling, so "día" with its accent typed as a separate
   character is another card. In a script, a run of spaces counts as one.
 - In a script, an answer on a device that's down is not given, and `--detail events` says so. A

@@ -150,9 +150,10 @@ Waits, which always stay between the shortest and the longest:
   at least a second off the wait, down to the shortest.
 - From the same wait, an overdue answer never leaves a shorter one under `gap` than under `wait`, and
   any other answer leaves the same under both.
-- No answer gets credit for time before the timestamp of one of the card's earlier answers, however
-  slow that answer's own clock was. It leaves at most the right factor times the longer of the wait
-  before it and the time from that timestamp to its own clock, rounded up.
+- An answer leaves at most the right factor times the longer of two times, rounded up: the wait before
+  it, and the time to its own clock from the timestamp of any of the card's earlier answers. That
+  holds however slow their clocks were. Within that bound, an early answer that follows one on a slow
+  clock can still get credit for time before that answer's timestamp.
 - From the same wait, starting an overdue gap at the previous timestamp never leaves a longer wait
   than starting it at the previous answer's own clock would. That uses the rule above that a stamp is
   never behind its own answer's clock.
@@ -187,7 +188,8 @@ Saving and syncing:
 - That a card's wait starts at a day, and that the shortest is a minute and the longest 36,500 days.
 - That a device still starts after a power cut that garbled its last line, and leaves that line out.
   That rests on the checksum.
-- That a device refuses a journal that has a gap, a repeat, or damage that no torn write explains.
+- That a device refuses a journal that has a repeat, or damage that no torn write explains. It only
+  notices a missing line if a later line has an answer from the same device.
 - That syncs go on being tried, so that every answer reaches every device once they can talk.
 - The simulator, scripts, options and report, including the printing of due dates and histories. Each
   option is tested to cause the fault that it names.

@@ -87,7 +87,8 @@ test "an answer that couldn't be saved isn't shown or sent" {
   expect phone.due() is none and laptop.due() is none
 }
 
-test "a device won't start from a journal that has a gap or a repeat" with Storage = Disk() {
+test "a device won't start from a journal whose next answer from a device skips or repeats a number"
+    with Storage = Disk() {
   var phone = Rig(0), journal = Journal.open().0
   first = phone.answer(:right, day(0))
   journal.append(first)

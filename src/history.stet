@@ -182,9 +182,9 @@ pub proof fn arrival_order_is_ignored(a: History, b: History) {
   same_members_sorted(a.answers, b.answers, (x, y) => x.stamp.is_before(y.stamp))
 }
 
-// A clock that went back can't put a card off. An answer is never given credit for time from before
-// an earlier answer's timestamp, whatever that answer's own clock read.
-pub proof fn no_credit_for_time_before_a_stamp(past: History, earlier: Size, later: Size) {
+// An earlier answer's slow clock can't put a card off for long. An answer leaves at most the right
+// factor times the longer of the wait before it and the time since that answer's timestamp.
+pub proof fn stamps_bound_the_next_wait(past: History, earlier: Size, later: Size) {
   require earlier < later < past.answers.size
 
   spec since = schedule.gap_between(

@@ -6,6 +6,45 @@ import ./sim/world { Crash }
 
 fn with_tool(scene: fn()) { scenarios.run(main, autostart: false, scene) }
 
+// On this network, a script's results can be worked out by hand.
+const no_faults = "--loss 0 --repeats 0 --delay 0s"
+
+// Leaves the network's options as they are by default.
+const default_faults = ""
+
+fn play_script(text: [u8], options: Str = "", network: Str = no_faults) -> CommandResult {
+  write_file("script", text)
+  run_command("play script {options} {network}")
+}
+
+const sound_verdict = """
+  ok      devices that hold the same answers show the same due dates
+  ok      no saved answer is lost, and each reaches every device
+  ok      no answer counts twice
+  ok      each answer is stamped after all that its device had seen
+  ok      each due date follows from the card's answers in timestamp order
+
+  """
+
+// The result of a run that prints this, and then finds that every rule held.
+fn sound_run(printed: Str) -> CommandResult {
+  CommandResult { stdout: "{printed}\n\n{sound_verdict}" }
+}
+
+// Returns what a made-up run prints, and expects every rule to hold in it.
+fn simulated_output(options: Str) -> Text {
+  result = run_command("simulate {options}")
+  expect result.exit_code == 0
+  result.stdout
+}
+
+// Returns the number before a word in the totals, such as the 3 in "3 lost".
+fn total_of(label: Str, output: Str) -> Int {
+  totals = output.cut_text("\nAnswers:").1 else panic("a report has totals")
+  before = totals.cut_text(" {label}").0
+  before.words().last()?.to_int() else panic("no total is called {label}")
+}
+
 test "a run repeats exactly from its seed" with scenarios {
   with_tool(() => {
     first = run_command("simulate --days 5 --seed 7 --detail messages")
@@ -46,6 +85,10 @@ test "an option that's out of range is refused by name" with scenarios {
     ("--delay", "-1s"),
     ("--skew", "101y"),
     ("--devices", "0"),
+    ("--devices", "1001"),
+    ("--devices", "100000000"),
+    ("--cards", "1000001"),
+    ("--cards", "4294967295"),
     ("--days", "36501"),
   )
 
@@ -57,37 +100,22 @@ test "an option that's out of range is refused by name" with scenarios {
 
 const late_answer: [u8] = embed "../examples/late-answer.txt"
 
-// Plays a script on a network with no faults, so that the results can be worked out by hand.
-fn play_script(text: [u8], options: Str = "") -> CommandResult {
-  write_file("script", text)
-  run_command("play script --right 2 --wrong 0.5 --loss 0 --repeats 0 --delay 0s {options}".trim())
-}
-
 test "the example's late answer takes its place" with scenarios {
   with_tool(() => {
-    expect play_script(late_answer) == CommandResult {
-      stdout: """
-        Due dates at 2027-01-03 00:00:00:
-        card  phone                    laptop
-        gato  2027-01-02 12:00:00 (1)  2027-01-07 00:00:00 (2)
+    expect play_script(late_answer, "--right 2 --wrong 0.5") == sound_run("""
+      Due dates at 2027-01-03 00:00:00:
+      card  phone                    laptop
+      gato  2027-01-02 12:00:00 (1)  2027-01-07 00:00:00 (2)
 
-        Due dates after a last sync, with the number of answers counted:
-        card  phone                    laptop
-        gato  2027-01-05 00:00:00 (3)  2027-01-05 00:00:00 (3)
+      Due dates after a last sync, with the number of answers counted:
+      card  phone                    laptop
+      gato  2027-01-05 00:00:00 (3)  2027-01-05 00:00:00 (3)
 
-        Answers:  3 saved, 0 interrupted by a crash
-        Merges:   3 made, 2 of them late, 0 repeats ignored
-        Messages: 51 sent, 0 lost, 0 repeated, 48 missed
-        Crashes:  0
-
-        ok      devices that hold the same answers show the same due dates
-        ok      no saved answer is lost, and each reaches every device
-        ok      no answer counts twice
-        ok      each answer is stamped after all that its device had seen
-        ok      each due date follows from the card's answers in timestamp order
-
-        """,
-    }
+      Answers:  3 saved, 0 interrupted by a crash
+      Merges:   3 made, 2 of them late, 0 repeats ignored
+      Messages: 51 sent, 0 lost, 0 repeated, 48 missed
+      Crashes:  0
+      """)
   })
 }
 
@@ -104,7 +132,7 @@ test "devices whose timestamps tie agree on which answer was last" with scenario
     """
 
   with_tool(() => {
-    output = play_script(text, "--detail events").stdout
+    output = play_script(text, "--right 2 --detail events").stdout
     expect output.contains(`a saves "gato" right [2027-01-11 00:00:00 +1 a]`)
     expect output.contains(`b saves "gato" wrong [2027-01-11 00:00:00 +1 b]`)
     expect output.count("2027-01-02 00:00:00 (2)") == 3
@@ -193,14 +221,10 @@ test "a script's run that breaks a rule says which, and exits with 1" with scena
     blank_disk_for(starts: 2)
     result = play_script("devices phone\nanswer phone right gato\nkill phone")
     expect result.exit_code == 1 and result.stderr == ""
-    expect result.stdout.ends_with("""
-      ok      devices that hold the same answers show the same due dates
-      BROKEN  no saved answer is lost, and each reaches every device: "gato" on phone
-      ok      no answer counts twice
-      ok      each answer is stamped after all that its device had seen
-      ok      each due date follows from the card's answers in timestamp order
-
-      """)
+    rule = "no saved answer is lost, and each reaches every device"
+    expect result.stdout.ends_with(
+      sound_verdict.replace("ok      {rule}", "BROKEN  {rule}: \"gato\" on phone")
+    )
   })
 }
 
@@ -213,19 +237,6 @@ test "a made-up run that breaks a rule exits with 1" with scenarios {
 }
 
 // ---- A run that left out a fault would still end with "ok", so these look for each one
-
-fn simulated_output(options: Str) -> Text {
-  result = run_command("simulate {options}")
-  expect result.exit_code == 0
-  result.stdout
-}
-
-// Returns the number before a word in the totals, such as the 3 in "3 lost".
-fn total_of(label: Str, output: Str) -> Int {
-  totals = output.cut_text("\nAnswers:").1 else panic("a report has totals")
-  before = totals.cut_text(" {label}").0
-  before.words().last()?.to_int() else panic("no total is called {label}")
-}
 
 test "--loss and --repeats each set their own fault" with scenarios {
   (loss, repeats) = each((0, 0), (100, 0), (0, 100), (60, 25))
@@ -353,9 +364,9 @@ test "--seed changes both the learner's days and the network's faults" with scen
     alone = "--days 3 --devices 1 --crashes 0 --detail events"
     expect simulated_output("{alone} --seed 1") != simulated_output("{alone} --seed 2")
 
-    write_file("script", "devices a b\nwait 1d")
-    expect run_command("play script --detail messages --seed 1").stdout
-      != run_command("play script --detail messages --seed 2").stdout
+    text = "devices a b\nwait 1d"
+    expect play_script(text, "--detail messages --seed 1", default_faults).stdout
+      != play_script(text, "--detail messages --seed 2", default_faults).stdout
   })
 }
 
@@ -372,8 +383,7 @@ test "a script's reconnection and power cut happen, and are in the totals" with 
     """
 
   with_tool(() => {
-    write_file("script", text)
-    output = run_command("play script --loss 0 --repeats 100 --delay 0s --detail events").stdout
+    output = play_script(text, "--detail events", "--loss 0 --repeats 100 --delay 0s").stdout
     expect output.contains(`2027-01-01 02:00:00  b merges "gato" right`)
     expect output.contains("2027-01-01 02:00:00  b loses power\n")
     expect total_of("interrupted", output) == 1
@@ -384,9 +394,9 @@ test "a script's reconnection and power cut happen, and are in the totals" with 
 }
 
 test "--right and --wrong each set their own factor" with scenarios {
+  text = "devices a\nanswer a right gato\nanswer a wrong pez"
   with_tool(() => {
-    write_file("script", "devices a\nanswer a right gato\nanswer a wrong pez")
-    expect run_command("play script --right 3 --wrong 0.25").stdout
+    expect play_script(text, "--right 3 --wrong 0.25", default_faults).stdout
       .contains("gato  2027-01-04 00:00:00 (1)\npez   2027-01-01 06:00:00 (1)\n")
   })
 }
@@ -396,10 +406,10 @@ test "--right and --wrong each set their own factor" with scenarios {
 test "--early sets what an early right answer earns, and is full unless it's given" with scenarios {
   text = "devices a\nanswer a right gato\nwait 6h\nanswer a right gato"
   with_tool(() => {
-    earned = play_script(text, "--early earned")
+    earned = play_script(text, "--right 2 --early earned")
     expect earned.exit_code == 0 and earned.stdout.contains("gato  2027-01-03 12:00:00 (2)\n")
-    expect play_script(text).stdout.contains("gato  2027-01-05 06:00:00 (2)\n")
-    expect play_script(text, "--early full") == play_script(text)
+    expect play_script(text, "--right 2").stdout.contains("gato  2027-01-05 06:00:00 (2)\n")
+    expect play_script(text, "--right 2 --early full") == play_script(text, "--right 2")
   })
 }
 
@@ -432,26 +442,6 @@ test "the total of early answers counts one that survived a crash, and each just
 
 // ---- A card's history
 
-// Like play_script, but it leaves the factors to the options.
-fn play_with(text: Str, options: Str) -> CommandResult {
-  write_file("script", text)
-  run_command("play script {options} --loss 0 --repeats 0 --delay 0s")
-}
-
-// The result of a run that prints this, and then finds that every rule held.
-fn sound_run(printed: Str) -> CommandResult {
-  CommandResult {
-    stdout: printed + "\n\n" + """
-      ok      devices that hold the same answers show the same due dates
-      ok      no saved answer is lost, and each reaches every device
-      ok      no answer counts twice
-      ok      each answer is stamped after all that its device had seen
-      ok      each due date follows from the card's answers in timestamp order
-
-      """,
-  }
-}
-
 test "a history shows a late answer making a later one early, or stopping it being early"
     with scenarios {
   text = """
@@ -476,7 +466,7 @@ test "a history shows a late answer making a later one early, or stopping it bei
     """
 
   with_tool(() => {
-    result = play_with(text, "--right 2 --wrong 0.25 --early earned")
+    result = play_script(text, "--right 2 --wrong 0.25 --early earned")
     expect result == sound_run("""
       History of "gato" on laptop:
       answered             device  grade  credit  wait         due
@@ -537,7 +527,7 @@ test "answers that were given apart earn only what their gaps do" with scenarios
     """
 
   with_tool(() => {
-    result = play_with(text, "--early earned --history 'buenos días'")
+    result = play_script(text, "--early earned --history 'buenos días'")
     expect result == sound_run("""
       Due dates after a last sync, with the number of answers counted:
       card         phone                    laptop                   tablet
@@ -571,7 +561,7 @@ test "by default, each of those answers has full credit" with scenarios {
     """
 
   with_tool(() => {
-    result = play_with(text, "--history 'buenos días'")
+    result = play_script(text, "--history 'buenos días'")
     expect result == sound_run("""
       Due dates after a last sync, with the number of answers counted:
       card         phone                    laptop                   tablet
@@ -609,7 +599,7 @@ test "a history shows how gaps, credits and waits are rounded" with scenarios {
     """
 
   with_tool(() => {
-    result = play_with(text, "--right 1.001 --wrong 0 --early earned --history gato")
+    result = play_script(text, "--right 1.001 --wrong 0 --early earned --history gato")
     expect result == sound_run("""
       Due dates after a last sync, with the number of answers counted:
       card  phone
@@ -653,7 +643,7 @@ test "a history shows how wrong clocks distort gaps" with scenarios {
     """
 
   with_tool(() => {
-    result = play_with(text, "--right 2 --early earned --history gato")
+    result = play_script(text, "--right 2 --early earned --history gato")
     expect result == sound_run("""
       Due dates after a last sync, with the number of answers counted:
       card  phone                    laptop
@@ -693,7 +683,7 @@ test "a history tells apart a device that's down and a card that's new" with sce
     """
 
   with_tool(() => {
-    result = play_with(text, "--early earned --history perro")
+    result = play_script(text, "--early earned --history perro")
     expect result == sound_run("""
       History of "gato" on phone:
       down
@@ -764,12 +754,12 @@ fn without_histories(output: Str) -> Text {
 test "asking for a history changes nothing in a run" (seed: Int) with scenarios {
   steps = ["answer a right gato", "kill b while saving", "wait 5h", "restart b", "wait 5h", "show"]
   options = "--seed {seed} --early {each(EarlyRule.all)} --detail messages"
+  plain = "devices a b\n" + steps.join("\n")
+  asking = "devices a b\n" + steps.join("\nhistory a gato\nhistory b gato\n")
   with_tool(() => {
-    write_file("plain", "devices a b\n" + steps.join("\n"))
-    write_file("asking", "devices a b\n" + steps.join("\nhistory a gato\nhistory b gato\n"))
-    asked = run_command("play asking {options} --history gato").stdout
+    asked = play_script(asking, "{options} --history gato", default_faults).stdout
     expect asked.count("History of ") == 11
-    expect without_histories(asked) == run_command("play plain {options}").stdout
+    expect without_histories(asked) == play_script(plain, options, default_faults).stdout
 
     made_up = "--days 2 {options}"
     expect without_histories(simulated_output("{made_up} --history word-01"))
@@ -783,17 +773,17 @@ test "--overdue sets what an overdue answer multiplies, and is wait unless it's 
     with scenarios {
   text = "devices a\nanswer a right gato\nwait 3d\nanswer a right gato"
   with_tool(() => {
-    by_gap = play_script(text, "--overdue gap")
+    by_gap = play_script(text, "--right 2 --overdue gap")
     expect by_gap.exit_code == 0 and by_gap.stdout.contains("gato  2027-01-10 00:00:00 (2)\n")
-    expect play_script(text).stdout.contains("gato  2027-01-08 00:00:00 (2)\n")
-    expect play_script(text, "--overdue wait") == play_script(text)
+    expect play_script(text, "--right 2").stdout.contains("gato  2027-01-08 00:00:00 (2)\n")
+    expect play_script(text, "--right 2 --overdue wait") == play_script(text, "--right 2")
   })
 }
 
 test "forgetting a card after a long break still shortens its wait" with scenarios {
   text = "devices phone\nanswer phone right gato\nwait 30d\nanswer phone wrong gato"
   with_tool(() => {
-    result = play_with(text, "--overdue gap --history gato")
+    result = play_script(text, "--overdue gap --history gato")
     expect result.exit_code == 0 and result.stdout.contains("""
       2027-01-01 00:00:00  phone   right  full    2d 12:00:00  2027-01-03 12:00:00
       2027-01-31 00:00:00  phone   wrong  1200%   2d 11:59:59  2027-02-02 11:59:59
@@ -811,7 +801,7 @@ test "a card that's remembered after a month is trusted for longer than that" wi
     """
 
   with_tool(() => {
-    result = play_with(text, "--overdue gap --history gato")
+    result = play_script(text, "--overdue gap --history gato")
     expect result == sound_run("""
       Due dates after a last sync, with the number of answers counted:
       card   phone
@@ -842,7 +832,7 @@ test "under the wait rule, an answer after the wait is over has full credit" wit
     """
 
   with_tool(() => {
-    result = play_with(text, "--overdue wait --early earned --history gato")
+    result = play_script(text, "--overdue wait --early earned --history gato")
     expect result == sound_run("""
       Due dates after a last sync, with the number of answers counted:
       card  phone
@@ -881,7 +871,7 @@ test "an overdue answer, right or wrong, multiplies its gap, and still does afte
     """
 
   with_tool(() => {
-    result = play_with(text, "--overdue gap --history gato")
+    result = play_script(text, "--overdue gap --history gato")
     expect result == sound_run("""
       History of "perro" on phone:
       answered             device  grade  credit  wait          due
@@ -924,7 +914,7 @@ test "a history shows when an answer is barely overdue, and how its wait is roun
     """
 
   with_tool(() => {
-    result = play_with(text, "--overdue gap --history gato")
+    result = play_script(text, "--overdue gap --history gato")
     expect result == sound_run("""
       Due dates after a last sync, with the number of answers counted:
       card  phone
@@ -969,7 +959,7 @@ test "a history shows a late answer making a later one overdue, or stopping it b
     """
 
   with_tool(() => {
-    result = play_with(text, "--right 2 --wrong 0.25 --early earned --overdue gap")
+    result = play_script(text, "--right 2 --wrong 0.25 --early earned --overdue gap")
     expect result == sound_run("""
       History of "gato" on phone:
       answered             device  grade  credit  wait          due
@@ -1019,7 +1009,7 @@ test "a fast clock can make an answer look overdue" with scenarios {
     """
 
   with_tool(() => {
-    result = play_with(text, "--right 2 --overdue gap --history gato")
+    result = play_script(text, "--right 2 --overdue gap --history gato")
     expect result == sound_run("""
       Due dates after a last sync, with the number of answers counted:
       card  phone                    laptop
@@ -1048,7 +1038,7 @@ test "an overdue answer's credit has no limit, though its wait does" with scenar
     """
 
   with_tool(() => {
-    result = play_with(text, "--right 900 --wrong 0 --overdue gap --history gato")
+    result = play_script(text, "--right 900 --wrong 0 --overdue gap --history gato")
     expect result == sound_run("""
       Due dates after a last sync, with the number of answers counted:
       card  phone
@@ -1082,7 +1072,7 @@ test "an answer on a clock that was reset doesn't make the next one decades over
     """
 
   with_tool(() => {
-    result = play_with(text, "--overdue gap --history gato")
+    result = play_script(text, "--overdue gap --history gato")
     expect result == sound_run("""
       Due dates after a last sync, with the number of answers counted:
       card  phone                    laptop
@@ -1122,7 +1112,7 @@ test "an overdue gap starts at the previous timestamp, and an early one at the p
     """
 
   with_tool(() => {
-    result = play_with(text, "--early earned --overdue gap --history perro")
+    result = play_script(text, "--early earned --overdue gap --history perro")
     expect result == sound_run("""
       History of "gato" on phone:
       answered             device  grade  credit  wait         due
@@ -1164,7 +1154,7 @@ test "a comment after a step is no part of its card or its devices" with scenari
     """
 
   with_tool(() => {
-    result = play_with(text, "")
+    result = play_script(text)
     expect result == sound_run("""
       History of "gato" on phone:
       answered             device  grade  credit  wait         due
@@ -1217,7 +1207,7 @@ test "a restart says which answer it recovered, from a merge or from a save" wit
     """
 
   with_tool(() => {
-    result = play_with(text, "--detail events")
+    result = play_script(text, "--detail events")
     expect result == sound_run("""
       2027-01-01 00:00:00  phone saves "gato" right [2027-01-01 00:00:00 +0 phone]
       2027-01-01 01:00:00  laptop is interrupted while merging an offer of 1 answer from phone
@@ -1256,7 +1246,7 @@ test "a restart for the last sync says what it recovered, and only the first to 
     """
 
   with_tool(() => {
-    output = play_with(text + each("", "\nrestart phone\nkill phone"), "--detail events").stdout
+    output = play_script(text + each("", "\nrestart phone\nkill phone"), "--detail events").stdout
     expect output.count(" recovers ") == 1 and output.contains("""
       2027-01-01 00:00:00  phone restarts
       2027-01-01 00:00:00  phone recovers "gato" right [2027-01-01 00:00:00 +0 phone]
@@ -1270,7 +1260,7 @@ test "the totals say whether an answer survived a power cut, even if it didn't" 
   with_tool(() => {
     var outcomes = Set<Int>()
     for seed in 0..12 {
-      output = play_with(text, "--seed {seed}").stdout
+      output = play_script(text, "--seed {seed}").stdout
       counted = output.count("\ngato ")
       expect output.contains(" 1 interrupted by a crash, {counted} of them recovered\n")
       outcomes.add(counted)
@@ -1308,8 +1298,8 @@ fn played_output(steps: [ScriptStep], seed: Int) -> Text {
     :restart(name) => "restart {name}"
   })
 
-  write_file("script", "devices phone laptop\n" + lines.join("\n"))
-  result = run_command("play script --delay 20m --detail events --seed {seed}")
+  text = "devices phone laptop\n" + lines.join("\n")
+  result = play_script(text, "--detail events --seed {seed}", network: "--delay 20m")
   expect result.exit_code == 0
   result.stdout
 }
@@ -1365,7 +1355,7 @@ test "the totals end with the steps that were skipped" with scenarios {
     """
 
   with_tool(() => {
-    result = play_with(text, "--early earned")
+    result = play_script(text, "--early earned")
     expect result == sound_run("""
       Due dates after a last sync, with the number of answers counted:
       card  phone                    laptop
@@ -1433,19 +1423,6 @@ test "each answer and each crash while saving either happens or is counted as sk
 }
 
 // ---- Sizes
-
-test "more devices or cards than can run are refused by name" with scenarios {
-  (option, value) = each(
-    ("--cards", 1_000_001),
-    ("--devices", 1001),
-    ("--cards", 4_294_967_295),
-    ("--devices", 100_000_000),
-  )
-  with_tool(() => {
-    result = run_command("simulate {option} {value}")
-    expect result.exit_code == 2 and result.stdout == "" and result.stderr.contains(option)
-  })
-}
 
 test "the help gives the most devices and cards" with scenarios {
   with_tool(() => {

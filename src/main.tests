@@ -1,23 +1,23 @@
-// These tests run the real main on a simulated machine.
+// What the tests in src/command/ share. They run the real main on a simulated machine.
 import time
 import server/scenarios { CommandResult, run_command, write_file }
 import ./journal { Storage }
 import ./sim/world { Crash }
 
-fn with_tool(scene: fn()) { scenarios.run(main, autostart: false, scene) }
+pub fn with_tool(scene: fn()) { scenarios.run(main, autostart: false, scene) }
 
 // On this network, a script's results can be worked out by hand.
 const no_faults = "--loss 0 --repeats 0 --delay 0s"
 
 // Leaves the network's options as they are by default.
-const default_faults = ""
+pub const default_faults = ""
 
-fn play_script(text: [u8], options: Str = "", network: Str = no_faults) -> CommandResult {
+pub fn play_script(text: [u8], options: Str = "", network: Str = no_faults) -> CommandResult {
   write_file("script", text)
   run_command("play script {options} {network}")
 }
 
-const sound_verdict = """
+pub const sound_verdict = """
   ok      devices that hold the same answers show the same due dates
   ok      no saved answer is lost, and each reaches every device
   ok      no answer counts twice
@@ -27,75 +27,22 @@ const sound_verdict = """
   """
 
 // The result of a run that prints this, and then finds that every rule held.
-fn sound_run(printed: Str) -> CommandResult {
+pub fn sound_run(printed: Str) -> CommandResult {
   CommandResult { stdout: "{printed}\n\n{sound_verdict}" }
 }
 
 // Returns what a made-up run prints, and expects every rule to hold in it.
-fn simulated_output(options: Str) -> Text {
+pub fn simulated_output(options: Str) -> Text {
   result = run_command("simulate {options}")
   expect result.exit_code == 0
   result.stdout
 }
 
 // Returns the number before a word in the totals, such as the 3 in "3 lost".
-fn total_of(label: Str, output: Str) -> Int {
+pub fn total_of(label: Str, output: Str) -> Int {
   totals = output.cut_text("\nAnswers:").1 else panic("a report has totals")
   before = totals.cut_text(" {label}").0
   before.words().last()?.to_int() else panic("no total is called {label}")
-}
-
-test "a run repeats exactly from its seed" with scenarios {
-  with_tool(() => {
-    first = run_command("simulate --days 5 --seed 7 --detail messages")
-    expect first.exit_code == 0 and first.stdout.count("\nok ") == 5
-    expect run_command("simulate --days 5 --seed 7 --detail messages") == first
-    expect run_command("simulate --days 5 --seed 8 --detail messages").stdout != first.stdout
-  })
-}
-
-test "every rule holds at the ends of the options' ranges" with scenarios {
-  extreme = each(
-    "--devices 1",
-    "--devices 6 --cards 1 --recall 0 --wrong 0",
-    "--loss 100",
-    "--loss 0 --repeats 100 --delay 0s",
-    "--delay 100y --skew 100y",
-    "--offline 100 --crashes 100",
-    "--right 9000000000000000 --recall 100",
-  )
-
-  with_tool(() => {
-    expect run_command("simulate --days 5 {extreme}").exit_code == 0
-    expect run_command("simulate --days 5 --early earned {extreme}").exit_code == 0
-    expect run_command("simulate --days 5 --overdue gap {extreme}").exit_code == 0
-    expect run_command("simulate --days 5 --early earned --overdue gap {extreme}").exit_code == 0
-  })
-}
-
-test "an option that's out of range is refused by name" with scenarios {
-  (option, value) = each(
-    ("--right", "1"),
-    ("--right", "1.0001"),
-    ("--wrong", "1"),
-    ("--wrong", "-0.5"),
-    ("--early", "half"),
-    ("--overdue", "earned"),
-    ("--loss", "101"),
-    ("--delay", "-1s"),
-    ("--skew", "101y"),
-    ("--devices", "0"),
-    ("--devices", "1001"),
-    ("--devices", "100000000"),
-    ("--cards", "1000001"),
-    ("--cards", "4294967295"),
-    ("--days", "36501"),
-  )
-
-  with_tool(() => {
-    result = run_command("simulate {option} {value}")
-    expect result.exit_code == 2 and result.stdout == "" and result.stderr.contains(option)
-  })
 }
 
 const late_answer: [u8] = embed "../examples/late-answer.txt"
@@ -358,18 +305,6 @@ test "a long sitting doesn't make the run longer than --days" with scenarios {
   })
 }
 
-test "--seed changes both the learner's days and the network's faults" with scenarios {
-  with_tool(() => {
-    // A lone device that never crashes leaves nothing to chance but the learner.
-    alone = "--days 3 --devices 1 --crashes 0 --detail events"
-    expect simulated_output("{alone} --seed 1") != simulated_output("{alone} --seed 2")
-
-    text = "devices a b\nwait 1d"
-    expect play_script(text, "--detail messages --seed 1", default_faults).stdout
-      != play_script(text, "--detail messages --seed 2", default_faults).stdout
-  })
-}
-
 test "a script's reconnection and power cut happen, and are in the totals" with scenarios {
   text = """
     devices a b
@@ -390,14 +325,6 @@ test "a script's reconnection and power cut happen, and are in the totals" with 
 
     // Every message is doubled, so the answer comes in 4 offers and 8 replies, and counts once.
     expect total_of("made", output) == 1 and total_of("repeats ignored", output) == 11
-  })
-}
-
-test "--right and --wrong each set their own factor" with scenarios {
-  text = "devices a\nanswer a right gato\nanswer a wrong pez"
-  with_tool(() => {
-    expect play_script(text, "--right 3 --wrong 0.25", default_faults).stdout
-      .contains("gato  2027-01-04 00:00:00 (1)\npez   2027-01-01 06:00:00 (1)\n")
   })
 }
 
@@ -1423,14 +1350,6 @@ test "each answer and each crash while saving either happens or is counted as sk
 }
 
 // ---- Sizes
-
-test "the help gives the most devices and cards" with scenarios {
-  with_tool(() => {
-    help = run_command("simulate --help").stdout
-    expect help.contains("how many devices the learner has (1 to 1000)")
-    expect help.contains("how many cards there are (1 to 1000000)")
-  })
-}
 
 test "a script can name 1,000 devices and no more" with scenarios {
   (count, mistake) = each(

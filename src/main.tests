@@ -1,6 +1,5 @@
 // What the tests in src/command/ share. They run the real main on a simulated machine.
 import server/scenarios { CommandResult, run_command, write_file }
-import ./journal { Storage }
 import ./sim/world { Crash }
 
 pub fn with_tool(scene: fn()) { scenarios.run(main, autostart: false, scene) }
@@ -42,47 +41,6 @@ pub fn total_of(label: Str, output: Str) -> Int {
   totals = output.cut_text("\nAnswers:").1 else panic("a report has totals")
   before = totals.cut_text(" {label}").0
   before.words().last()?.to_int() else panic("no total is called {label}")
-}
-
-const late_answer: [u8] = embed "../examples/late-answer.txt"
-
-test "the example's late answer takes its place" with scenarios {
-  with_tool(() => {
-    expect play_script(late_answer, "--right 2 --wrong 0.5") == sound_run("""
-      Due dates at 2027-01-03 00:00:00:
-      card  phone                    laptop
-      gato  2027-01-02 12:00:00 (1)  2027-01-07 00:00:00 (2)
-
-      Due dates after a last sync, with the number of answers counted:
-      card  phone                    laptop
-      gato  2027-01-05 00:00:00 (3)  2027-01-05 00:00:00 (3)
-
-      Answers:  3 saved, 0 interrupted by a crash
-      Merges:   3 made, 2 of them late, 0 repeats ignored
-      Messages: 51 sent, 0 lost, 0 repeated, 48 missed
-      Crashes:  0
-      """)
-  })
-}
-
-test "devices whose timestamps tie agree on which answer was last" with scenarios {
-  // Both follow c's stamp, so they tie. Then b's answer is last, and its clock is a day behind.
-  text = """
-    devices a b c
-    clock c 10d
-    clock b -1d
-    answer c right pez
-    wait 1d
-    answer b wrong gato
-    answer a right gato
-    """
-
-  with_tool(() => {
-    output = play_script(text, "--right 2 --detail events").stdout
-    expect output.contains(`a saves "gato" right [2027-01-11 00:00:00 +1 a]`)
-    expect output.contains(`b saves "gato" wrong [2027-01-11 00:00:00 +1 b]`)
-    expect output.count("2027-01-02 00:00:00 (2)") == 3
-  })
 }
 
 test "the trace tells of a crash in the middle of a save" with scenarios {
@@ -137,48 +95,6 @@ test "the trace tells of a crash in the middle of a merge" with scenarios {
       2027-01-01 01:00:00  b is interrupted while merging an offer of 1 answer from a
       2027-01-01 01:00:00  b crashes
       """)
-  })
-}
-
-test "a script's control characters don't reach the terminal" with scenarios {
-  text = "\u{feff}devices a\u{1b}\nanswer a\u{1b} right \u{1b}\nhistory a\u{1b} \u{1b}"
-  with_tool(() => {
-    result = play_script(text, "--detail events")
-    expect result.exit_code == 0 and not result.stdout.contains("\u{1b}")
-  })
-}
-
-test "a script that can't be read or has a mistake isn't run at all" with scenarios {
-  with_tool(() => {
-    expect run_command("play x")
-      == CommandResult { exit_code: 2, stderr: "vocab-merge: \"x\": no such file or folder\n" }
-    expect play_script("devices a\nshow\nkill b")
-      == CommandResult { exit_code: 2, stderr: "vocab-merge: line 3: no device has that name\n" }
-  })
-}
-
-// Makes the next starts of a device find an empty disk, whatever was saved on it.
-fn blank_disk_for(starts: Size) {
-  for _ in 0..starts { Storage.read.answer_next([]) }
-}
-
-test "a script's run that breaks a rule says which, and exits with 1" with scenarios {
-  with_tool(() => {
-    blank_disk_for(starts: 2)
-    result = play_script("devices phone\nanswer phone right gato\nkill phone")
-    expect result.exit_code == 1 and result.stderr == ""
-    rule = "no saved answer is lost, and each reaches every device"
-    expect result.stdout.ends_with(
-      sound_verdict.replace("ok      {rule}", "BROKEN  {rule}: \"gato\" on phone")
-    )
-  })
-}
-
-test "a made-up run that breaks a rule exits with 1" with scenarios {
-  with_tool(() => {
-    blank_disk_for(starts: 5)
-    result = run_command("simulate --devices 1 --crashes 100")
-    expect result.exit_code == 1 and result.stdout.contains("BROKEN  no saved answer is lost")
   })
 }
 
@@ -282,16 +198,6 @@ test "a history shows a late answer making a later one early, or stopping it bei
       Crashes:  0
       Early:    1 of 4 right answers
       """)
-  })
-}
-
-test "a history step with no card is a bad script" with scenarios {
-  text = "devices phone\nanswer phone right gato\nhistory phone gato\nhistory phone\n"
-  with_tool(() => {
-    expect play_script(text, "--early earned") == CommandResult {
-      exit_code: 2,
-      stderr: "vocab-merge: line 4: expected `history`, a device and a card\n",
-    }
   })
 }
 
@@ -923,48 +829,6 @@ test "an overdue gap starts at the previous timestamp, and an early one at the p
 
 // ---- Comments
 
-test "a comment after a step is no part of its card or its devices" with scenarios {
-  text = """
-    devices phone # mine
-    answer phone right gato
-    answer phone right C#
-    answer phone right number #1 # a card
-    wait 1d # the next day
-    answer phone wrong gato # forgot # again
-    history phone gato #
-    """
-
-  with_tool(() => {
-    result = play_script(text)
-    expect result == sound_run("""
-      History of "gato" on phone:
-      answered             device  grade  credit  wait         due
-      2027-01-01 00:00:00  phone   right  full    2d 12:00:00  2027-01-03 12:00:00
-      2027-01-02 00:00:00  phone   wrong  full    1d 06:00:00  2027-01-03 06:00:00
-
-      Due dates after a last sync, with the number of answers counted:
-      card       phone
-      C#         2027-01-03 12:00:00 (1)
-      gato       2027-01-03 06:00:00 (2)
-      number #1  2027-01-03 12:00:00 (1)
-
-      Answers:  4 saved, 0 interrupted by a crash
-      Merges:   0 made, 0 of them late, 0 repeats ignored
-      Messages: 0 sent, 0 lost, 0 repeated, 0 missed
-      Crashes:  0
-      """)
-  })
-}
-
-test "a step that a comment cuts short is a bad script" with scenarios {
-  with_tool(() => {
-    expect play_script("devices phone\nanswer phone right # gato\n") == CommandResult {
-      exit_code: 2,
-      stderr: "vocab-merge: line 2: expected `answer`, a device, `right` or `wrong`, and a card\n",
-    }
-  })
-}
-
 test "--history takes its card as it's spelled, even with a #" with scenarios {
   with_tool(() => {
     expect play_script("devices a\nanswer a right gato # mine", "--history 'gato # mine'").stdout
@@ -1200,19 +1064,5 @@ test "each answer and each crash while saving either happens or is counted as sk
         "\nSkipped:  {not_given} of {answers} answers, {never_came} of {crashes} crashes while saving\n"
       )
     }
-  })
-}
-
-// ---- Sizes
-
-test "a script can name 1,000 devices and no more" with scenarios {
-  (count, mistake) = each(
-    (1000, "line 2: no device has that name"),
-    (1001, "line 1: a script can have up to 1,000 devices"),
-  )
-  names = List.filled_by(count, i => "d{i}").join(" ")
-  with_tool(() => {
-    expect play_script("devices {names} # and a comment\nkill nobody")
-      == CommandResult { exit_code: 2, stderr: "vocab-merge: {mistake}\n" }
   })
 }

@@ -61,6 +61,44 @@ test "the trace tells of a crash in the middle of a merge" with scenarios {
   })
 }
 
+test "a planned crash outlasts other crashes, and comes at the restart" with scenarios {
+  text = """
+    devices phone
+    answer phone right gato
+    kill phone while saving
+    cut-power phone
+    kill phone
+    restart phone
+    show
+    restart phone
+    restart phone
+    answer phone wrong gato
+    """
+
+  with_tool(() => {
+    result = play_script(text, "--detail events")
+    expect result == sound_run("""
+      2027-01-01 00:00:00  phone saves "gato" right [2027-01-01 00:00:00 +0 phone]
+      2027-01-01 00:00:00  phone loses power
+      2027-01-01 00:00:00  phone crashes
+      Due dates at 2027-01-01 00:00:00:
+      card  phone
+
+      2027-01-01 00:00:00  phone restarts
+      2027-01-01 00:00:00  phone saves "gato" wrong [2027-01-01 00:00:00 +1 phone]
+
+      Due dates after a last sync, with the number of answers counted:
+      card  phone
+      gato  2027-01-02 06:00:00 (2)
+
+      Answers:  2 saved, 0 interrupted by a crash
+      Merges:   0 made, 0 of them late, 0 repeats ignored
+      Messages: 0 sent, 0 lost, 0 repeated, 0 missed
+      Crashes:  2
+      """)
+  })
+}
+
 // ---- Answers that survive a crash
 
 test "a restart says which answer it recovered, from a merge or from a save" with scenarios {

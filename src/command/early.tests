@@ -229,6 +229,40 @@ test "a history shows how wrong clocks distort gaps" with scenarios {
   })
 }
 
+test "after a slow clock, an early answer gets credit for time before that answer's timestamp"
+    with scenarios {
+  // No time passes, but the second "gato" comes a day after what the slow clock read.
+  text = """
+    devices phone
+    answer phone right perro
+    clock phone -1d
+    answer phone right gato
+    clock phone 0s
+    answer phone right gato
+    """
+
+  with_tool(() => {
+    result = play_script(text, "--early earned --overdue gap --history gato")
+    expect result == sound_run("""
+      Due dates after a last sync, with the number of answers counted:
+      card   phone
+      gato   2027-01-05 00:00:00 (2)
+      perro  2027-01-03 12:00:00 (1)
+
+      History of "gato" on phone:
+      answered             device  grade  credit  wait         due
+      2026-12-31 00:00:00  phone   right  full    2d 12:00:00  2027-01-02 12:00:00
+      2027-01-01 00:00:00  phone   right  40%     4d 00:00:00  2027-01-05 00:00:00
+
+      Answers:  3 saved, 0 interrupted by a crash
+      Merges:   0 made, 0 of them late, 0 repeats ignored
+      Messages: 0 sent, 0 lost, 0 repeated, 0 missed
+      Crashes:  0
+      Early:    1 of 3 right answers
+      """)
+  })
+}
+
 // ---- The total of early answers
 
 test "the total of early answers keeps its words, and is only there under earned" with scenarios {

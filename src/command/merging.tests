@@ -42,3 +42,36 @@ test "devices whose timestamps tie agree on which answer was last" with scenario
     expect output.count("2027-01-02 00:00:00 (2)") == 3
   })
 }
+
+test "a tie goes by the order that the devices were named in, and not by their names"
+    with scenarios {
+  text = """
+    devices tablet phone
+    clock tablet 10d
+    answer tablet right pez
+    wait 1h
+    clock tablet -1d
+    answer phone wrong gato
+    answer tablet right gato
+    """
+
+  with_tool(() => {
+    result = play_script(text, "--history gato")
+    expect result == sound_run("""
+      Due dates after a last sync, with the number of answers counted:
+      card  tablet                   phone
+      gato  2027-01-02 07:00:00 (2)  2027-01-02 07:00:00 (2)
+      pez   2027-01-13 12:00:00 (1)  2027-01-13 12:00:00 (1)
+
+      History of "gato" on tablet:
+      answered             device  grade  credit  wait         due
+      2026-12-31 01:00:00  tablet  right  full    2d 12:00:00  2027-01-02 13:00:00
+      2027-01-01 01:00:00  phone   wrong  full    1d 06:00:00  2027-01-02 07:00:00
+
+      Answers:  3 saved, 0 interrupted by a crash
+      Merges:   3 made, 1 of them late, 1 repeats ignored
+      Messages: 8 sent, 0 lost, 0 repeated, 0 missed
+      Crashes:  0
+      """)
+  })
+}

@@ -372,3 +372,41 @@ test "an overdue gap starts at the previous timestamp, and an early one at the p
       """)
   })
 }
+
+test "a slow clock is believed if its device holds no answers" with scenarios {
+  text = """
+    devices phone laptop
+    clock laptop -30d
+    answer laptop right gato
+    answer laptop right perro
+    wait 1h
+    answer phone right gato
+    answer phone wrong perro
+    history phone perro
+    """
+
+  with_tool(() => {
+    result = play_script(text, "--overdue gap --history gato")
+    expect result == sound_run("""
+      History of "perro" on phone:
+      answered             device  grade  credit  wait         due
+      2026-12-02 00:00:00  laptop  right  full    2d 12:00:00  2026-12-04 12:00:00
+      2027-01-01 01:00:00  phone   wrong  1201%   2d 11:59:59  2027-01-03 12:59:59
+
+      Due dates after a last sync, with the number of answers counted:
+      card   phone                    laptop
+      gato   2027-03-17 03:30:00 (2)  2027-03-17 03:30:00 (2)
+      perro  2027-01-03 12:59:59 (2)  2027-01-03 12:59:59 (2)
+
+      History of "gato" on phone:
+      answered             device  grade  credit  wait          due
+      2026-12-02 00:00:00  laptop  right  full    2d 12:00:00   2026-12-04 12:00:00
+      2027-01-01 01:00:00  phone   right  1201%   75d 02:30:00  2027-03-17 03:30:00
+
+      Answers:  4 saved, 0 interrupted by a crash
+      Merges:   4 made, 0 of them late, 2 repeats ignored
+      Messages: 8 sent, 0 lost, 0 repeated, 0 missed
+      Crashes:  0
+      """)
+  })
+}

@@ -32,6 +32,15 @@ test "a step that a comment cuts short is a bad script" with scenarios {
   })
 }
 
+test "a script whose waits are too long is refused at the line that goes over" with scenarios {
+  with_tool(() => {
+    expect play_script("devices phone\nwait 100y\n# too far\nwait 1s\n") == CommandResult {
+      exit_code: 2,
+      stderr: "vocab-merge: line 4: the waits add up to more than 100y\n",
+    }
+  })
+}
+
 test "a script can name 1,000 devices and no more" with scenarios {
   (count, mistake) = each(
     (1000, "line 2: no device has that name"),

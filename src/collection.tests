@@ -1,20 +1,10 @@
-import ./history { Review }
+import ./samples { answer_on, day }
 
 const factors = Factors { right: 2, wrong: 0.5 }
 
-fn day(n: Int) -> Moment { Moment.epoch() + 24h * n }
-
-fn right_answer(device: DeviceId, number: Size, card: Str, day_number: Int) -> Answer {
-  Answer {
-    review: Review { card, grade: :right, answered_at: day(day_number) },
-    stamp: Stamp { reading: day(day_number), counter: 0, device },
-    number,
-  }
-}
-
-const first = right_answer(0, 0, "gato", 1)
-const second = right_answer(0, 1, "perro", 5)
-const elsewhere = right_answer(1, 0, "gato", 3)
+const first = answer_on(1, 0, :right)
+const second = answer_on(5, 0, :right, "perro", number: 1)
+const elsewhere = answer_on(3, 1, :right)
 
 fn collection_of(answers: [Answer]) -> Collection {
   var collection = Collection(factors)
@@ -45,7 +35,7 @@ test "a repeat doesn't count again" {
 
 test "an answer can't skip one from its device, or be stamped before it" {
   expect not collection_of([]).is_next(second)
-  expect not collection_of([first]).is_next(right_answer(0, 1, "gato", each(0, 1)))
+  expect not collection_of([first]).is_next(answer_on(each(0, 1), 0, :right, number: 1))
   expect collection_of([first]).is_next(second)
 }
 

@@ -1,10 +1,9 @@
 import ./journal { Storage, StorageFailed }
+import ./samples { day }
 import ./schedule { Grade }
 import ./sim/disk { Disk }
 
 const factors = Factors { right: 2, wrong: 0.5 }
-
-fn day(n: Int) -> Moment { Moment.epoch() + 24h * n }
 
 // A device with its own disk.
 type Rig { device: Device, disk: Disk }

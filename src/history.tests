@@ -1,17 +1,8 @@
 import random
+import ./samples { answer_on, day }
 import ./schedule { EarlyRule, OverdueRule }
 
 const factors = Factors { right: 2, wrong: 0.5 }
-
-fn day(n: Int) -> Moment { Moment.epoch() + 24h * n }
-
-fn answer_on(day_number: Int, device: Size, grade: Grade) -> Answer {
-  Answer {
-    review: Review { card: "gato", grade, answered_at: day(day_number) },
-    stamp: Stamp { reading: day(day_number), counter: 0, device },
-    number: 0,
-  }
-}
 
 fn history_of(
   answers: [Answer],

@@ -1,16 +1,7 @@
 // An audit that passed everything would hide any bug, so these show it a breach of each rule.
-import /src/schedule { EarlyRule, Grade, OverdueRule }
+import /src/samples { answer_on, day }
+import /src/schedule { EarlyRule, OverdueRule }
 import /src/stamp { Stamp }
-
-fn day(n: Int) -> Moment { Moment.epoch() + 24h * n }
-
-fn answer_on(day_number: Int, device: DeviceId, grade: Grade) -> Answer {
-  Answer {
-    review: Review { card: "gato", grade, answered_at: day(day_number) },
-    stamp: Stamp { reading: day(day_number), counter: 0, device },
-    number: 0,
-  }
-}
 
 const first = answer_on(0, 0, :right)
 const second = answer_on(1, 1, :wrong)

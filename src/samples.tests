@@ -1,0 +1,21 @@
+// Days and answers for the tests of several modules.
+import ./history { Answer, Review }
+import ./schedule { Grade }
+import ./stamp { DeviceId, Stamp }
+
+pub fn day(n: Int) -> Moment { Moment.epoch() + 24h * n }
+
+// An answer whose stamp has its own clock's reading.
+pub fn answer_on(
+  day_number: Int,
+  device: DeviceId,
+  grade: Grade,
+  card: Str = "gato",
+  number: Size = 0,
+) -> Answer {
+  Answer {
+    review: Review { card, grade, answered_at: day(day_number) },
+    stamp: Stamp { reading: day(day_number), counter: 0, device },
+    number,
+  }
+}

@@ -1,15 +1,7 @@
 import /src/schedule { EarlyRule, Factors, OverdueRule }
+import ./helpers { Events, doubling, faultless_world }
 import ./network { Faults }
-import ./world { Event, Observer, Settings }
-
-type Events { all: List<Event> = [], crash_days: Set<(DeviceId, Moment)> = Set() }
-
-Events is Observer {
-  fn note(edit self, at: Moment, device: DeviceId, event: Event) {
-    @all.push(event)
-    if event is :crashed(_) { @crash_days.add((device, at.round_down(24h))) }
-  }
-}
+import ./world { Observer, Settings }
 
 with Observer = Events {}
 
@@ -21,6 +13,17 @@ const stormy = Plan {
   offline: 50,
   crashes: 100,
   skew: 48h,
+}
+
+// One card, which is always remembered, on devices that nothing disturbs.
+const calm = Plan {
+  ..stormy,
+  days: 2,
+  cards: ["gato"],
+  recall: 100,
+  offline: 0,
+  crashes: 0,
+  skew: 0s,
 }
 
 fn settled(plan: Plan, seed: Int, early: EarlyRule = :full, overdue: OverdueRule = :wait) -> World {
@@ -61,17 +64,8 @@ test "a made-up run reaches each kind of trouble" {
   )
 }
 
-fn lone_device(early: EarlyRule = :full, overdue: OverdueRule = :wait) -> World {
-  World(1, Settings {
-    seed: 1,
-    factors: Factors { right: 2, wrong: 0.5, early, overdue },
-    faults: Faults { loss: 0, repeats: 0, max_delay: 0s },
-  })
-}
-
 test "the learner leaves a card alone until it's due" {
-  calm = Plan { ..stormy, days: 2, recall: 100, offline: 0, crashes: 0, skew: 0s, cards: ["gato"] }
-  var simulated = lone_device()
+  var simulated = faultless_world(1)
   run(edit simulated, calm, 1)
   expect Observer.all.count(event => event is :answered(_)) == 1
 }
@@ -79,24 +73,22 @@ test "the learner leaves a card alone until it's due" {
 test "the learner goes by the due date that the setting gives" {
   // Three answers at once put the card off for eight days in full, but only earn two.
   (early, answers) = each((EarlyRule.full, 3), (EarlyRule.earned, 4))
-  calm = Plan { ..stormy, days: 5, recall: 100, offline: 0, crashes: 0, skew: 0s, cards: ["gato"] }
-  var simulated = lone_device(early)
+  var simulated = faultless_world(1, factors: Factors { ..doubling, early })
   for _ in 0..3 { simulated.answer(0, "gato", :right) }
-  run(edit simulated, calm, 1)
+  run(edit simulated, Plan { ..calm, days: 5 }, 1)
   expect Observer.all.count(event => event is :answered(_)) == answers
 }
 
 test "the learner leaves a card for longer after an overdue answer under the gap rule" {
   // An answer after ten days puts the card off for four by its wait, and for twenty by its gap.
   (overdue, answers) = each((OverdueRule.wait, 3), (OverdueRule.gap, 2))
-  calm = Plan { ..stormy, days: 7, recall: 100, offline: 0, crashes: 0, skew: 0s, cards: ["gato"] }
-  var simulated = lone_device(overdue: overdue)
+  var simulated = faultless_world(1, factors: Factors { ..doubling, overdue })
   for clock_error in [-240h, 0s] {
     simulated.set_clock(0, clock_error)
     simulated.answer(0, "gato", :right)
   }
 
-  run(edit simulated, calm, 1)
+  run(edit simulated, Plan { ..calm, days: 7 }, 1)
   expect Observer.all.count(event => event is :answered(_)) == answers
 }
 
@@ -129,14 +121,14 @@ type SittingSize = Int where 1 <= it <= 2160
 test "a run lasts just its days, however long a sitting is" (seed: Int, size: SittingSize) {
   set_time_limit(120s)
   cards = List.filled_by(3 * size, i => "word-{i}")
-  var simulated = lone_device()
+  var simulated = faultless_world(1)
   run(edit simulated, Plan { ..stormy, days: 1, cards, sitting: size, crashes: 0 }, seed)
   expect simulated.now == world.start_time + 24h
 }
 
 test "a sitting goes on past the end of the hour" {
   cards = List.filled_by(1000, i => "word-{i}")
-  var simulated = lone_device()
+  var simulated = faultless_world(1)
   run(edit simulated, Plan { ..stormy, days: 2, cards, sitting: 1000, crashes: 0, skew: 0s }, 1)
 
   times = Observer.all.filter_map(event => if event is :answered(a) {

@@ -1,25 +1,17 @@
 import /src/schedule { EarlyRule, OverdueRule }
 import /src/stamp { Stamp }
 import ./audit { Rule }
+import ./helpers { Events, doubling, faultless_world }
 import ./network { Percent }
 
-type Events { all: List<Event> = [] }
-
-Events is Observer {
-  fn note(edit self, _at: Moment, _device: DeviceId, event: Event) { @all.push(event) }
-}
-
 with Observer = Events {}
-
-const factors = Factors { right: 2, wrong: 0.5 }
-const no_faults = Faults { loss: 0, repeats: 0, max_delay: 0s }
 
 fn World.wait(edit self, time: Duration) { @wait_until(@now + time) }
 
 fn World.due(self, id: DeviceId) -> Moment? { (try @device(id)).collection.due("gato") }
 
 test "an offline device neither sends nor receives, and catches up when it's back" {
-  var world = World(2, Settings { seed: 1, factors, faults: no_faults })
+  var world = faultless_world(2)
   world.set_online(0, false)
   world.answer(0, "gato", :right)
   world.wait(24h)
@@ -35,7 +27,7 @@ test "an offline device neither sends nor receives, and catches up when it's bac
 test "an answer that a power cut interrupts survives on every device or on none" {
   var outcomes = Set<Int>()
   for seed in 0..20 {
-    var world = World(2, Settings { seed, factors, faults: no_faults })
+    var world = faultless_world(2, seed)
     world.plan_crash(0, :power_cut)
     world.answer(0, "gato", :right)
     expect world.device(0) is none
@@ -48,14 +40,14 @@ test "an answer that a power cut interrupts survives on every device or on none"
 }
 
 test "a device that's down can't be killed again" {
-  var world = World(1, Settings { seed: 1, factors, faults: no_faults })
+  var world = faultless_world(1)
   world.crash(0, :kill)
   world.crash(0, :kill)
   expect Observer.all == [:crashed(:kill)]
 }
 
 test "a planned crash also comes in the middle of a merge or a restart" {
-  var world = World(2, Settings { seed: 1, factors, faults: no_faults })
+  var world = faultless_world(2)
   crash = each(Crash.all)
   world.answer(0, "gato", :right)
   world.plan_crash(1, crash)
@@ -74,7 +66,7 @@ test "a planned crash also comes in the middle of a merge or a restart" {
 }
 
 test "any two devices sync while the others are away" {
-  var world = World(4, Settings { seed: 1, factors, faults: no_faults })
+  var world = faultless_world(4)
   other = each(1, 2, 3)
   for id in 1..4 { world.set_online(id, id == other) }
   world.answer(0, "gato", :right)
@@ -119,7 +111,7 @@ test "every rule holds, whatever happens" (
 ) {
   var world = World(3, Settings {
     seed,
-    factors: Factors { ..factors, early: each(EarlyRule.all), overdue: each(OverdueRule.all) },
+    factors: Factors { ..doubling, early: each(EarlyRule.all), overdue: each(OverdueRule.all) },
     faults: Faults { loss, repeats, max_delay: 3h },
   })
 
@@ -154,11 +146,8 @@ data SlowAnswer { id: Id, grade: Grade, behind: YearsBehind, minutes_later: u8 }
 test "slow clocks never earn a card more than the time that really passed" (
   answers: List<SlowAnswer>,
 ) {
-  var world = World(3, Settings {
-    seed: 1,
-    factors: Factors { ..factors, early: each(EarlyRule.all), overdue: :gap },
-    faults: no_faults,
-  })
+  factors = Factors { ..doubling, early: each(EarlyRule.all), overdue: :gap }
+  var world = faultless_world(3, factors: factors)
 
   // A slow clock is believed if its device holds no answers, so each begins with one on time.
   for id in 0..3 { world.answer(id, "perro", :right) }
@@ -185,11 +174,11 @@ fn World.broken(self) -> List<(Rule, DeviceId)> {
 }
 
 // Swaps a running device for one that holds just these answers, without telling the audit.
-fn World.tamper(edit self, id: DeviceId, answers: List<Answer>, its_factors: Factors = factors) {
+fn World.tamper(edit self, id: DeviceId, answers: List<Answer>, factors: Factors = doubling) {
   edit node = @nodes[id]
   node.disk = Disk()
   with Storage = edit node.disk {
-    var impostor = Device.start(id, its_factors)
+    var impostor = Device.start(id, factors)
     _ = impostor.receive(:rest(answers))
     node.status = :running(impostor)
   }
@@ -199,8 +188,8 @@ fn World.held(self, id: DeviceId) -> List<Answer> {
   (@device(id) else panic("it's running")).collection.missing_from(Map())
 }
 
-fn world_with_one_answer(device_count: Size) -> World {
-  var world = World(device_count, Settings { seed: 1, factors, faults: no_faults })
+fn world_with_one_answer(device_count: DeviceCount) -> World {
+  var world = faultless_world(device_count)
   world.answer(0, "gato", :right)
   world
 }
@@ -214,7 +203,7 @@ test "the last sync notices a saved answer that no device has" {
 
 test "the last sync notices devices that disagree" {
   var world = world_with_one_answer(2)
-  world.tamper(1, [], Factors { ..factors, right: 3 })
+  world.tamper(1, [], Factors { ..doubling, right: 3 })
   _ = world.settle()
   expect world.broken() == [(:replayed, 1), (:agreed, 1)]
 }
@@ -242,7 +231,7 @@ test "a stamp that's behind an answer that was given or received is noticed" {
 }
 
 test "a stamp that's behind an answer that a restart recovered is noticed" {
-  var world = World(1, Settings { seed: 1, factors, faults: no_faults })
+  var world = faultless_world(1)
   world.plan_crash(0, :kill)
   world.answer(0, "gato", :right)
   world.restart(0)
@@ -254,7 +243,7 @@ test "a stamp that's behind an answer that a restart recovered is noticed" {
 
 test "a wrong due date is noticed when it's shown, or before a crash hides it" {
   var world = world_with_one_answer(1)
-  world.tamper(0, world.held(0), Factors { ..factors, right: 3 })
+  world.tamper(0, world.held(0), Factors { ..doubling, right: 3 })
   if each(false, true) { _ = world.inspect() } else { world.crash(0, :kill) }
   expect world.broken() == [(:replayed, 0)]
 }

@@ -80,8 +80,9 @@ test "a slow clock's answer follows what its device has seen, even after a resta
 
 test "an answer that couldn't be saved isn't shown or sent" {
   var phone = Rig(0), laptop = Rig(1)
-  phone.disk.set_next_sync_failing(true)
+  phone.disk.planned_crash = :kill
   expect phone.answer(:right, day(0)) fails StorageFailed {}
+  phone.disk.planned_crash = none
   sync(edit laptop, edit phone)
   expect phone.due() is none and laptop.due() is none
 }

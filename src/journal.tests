@@ -108,8 +108,9 @@ test "a garbled last write is never taken for damage, whatever its card says" (
 
 test "a save that failed is replaced by the next one" with Storage = Disk() {
   var journal = Journal.open().0
-  Storage.set_next_sync_failing(true)
+  Storage.planned_crash = :power_cut
   expect journal.append(second) fails StorageFailed {}
+  Storage.planned_crash = none
   journal.append(first)
   expect saved_answers() == [first]
 }
@@ -117,8 +118,9 @@ test "a save that failed is replaced by the next one" with Storage = Disk() {
 test "a power cut keeps what was saved, and all or none of what wasn't" with Storage = Disk() {
   var journal = Journal.open().0, rng = random.new(each(0..20))
   journal.append(first)
-  Storage.set_next_sync_failing(true)
+  Storage.planned_crash = :power_cut
   expect journal.append(second) fails StorageFailed {}
+  Storage.planned_crash = none
   Storage.cut_power(edit rng)
   expect saved_answers() == [first] or saved_answers() == [first, second]
 }

@@ -1,8 +1,9 @@
 // Reads a run that someone wrote out by hand, with a step on each line. README.md lists the steps.
 import time
 import ./schedule { Grade }
+import ./sim/disk { Crash }
 import ./sim/network { longest_span }
-import ./sim/world { Crash, DeviceCount }
+import ./sim/world { DeviceCount }
 import ./stamp { DeviceId }
 
 pub type Step =

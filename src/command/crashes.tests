@@ -2,7 +2,6 @@
 // skip.
 import server/scenarios
 import /src/main { play_script, simulated_output, sound_run, with_tool }
-import /src/sim/world { Crash }
 
 // ---- Events
 

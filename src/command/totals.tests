@@ -1,7 +1,7 @@
 // Whatever happens in a drawn run, the totals account for each answer and each planned crash.
 import server/scenarios
 import /src/main { play_script, simulated_output, total_of, with_tool }
-import /src/sim/world { Crash }
+import /src/sim/disk { Crash }
 
 type Name = phone | laptop
 

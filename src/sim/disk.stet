@@ -2,11 +2,15 @@
 import random { Rng }
 import /src/journal { Storage, StorageFailed }
 
+// When the app is killed, what it wrote but didn't sync stays in the disk's cache.
+pub type Crash = kill | power_cut
+
 pub type Disk {
   contents: List<u8> = [],
   // This many bytes at the start are safe from a power cut.
   synced: Size = 0,
-  is_next_sync_failing: Bool = false,
+  // A crash that's to come in the middle of a save. Syncs fail for as long as there is one.
+  pub planned_crash: Crash? = none,
 }
   claim @synced <= @contents.size
 
@@ -22,13 +26,9 @@ pub Disk is Storage {
   }
 
   fn sync(edit self) {
-    if replace(edit @is_next_sync_failing, false) { fail StorageFailed {} }
+    if @planned_crash is not none { fail StorageFailed {} }
     @synced = @contents.size
   }
-}
-
-pub fn Disk.set_next_sync_failing(edit self, is_failing: Bool) {
-  @is_next_sync_failing = is_failing
 }
 
 // What a power cut does to the bytes that weren't synced.

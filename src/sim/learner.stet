@@ -3,8 +3,9 @@
 import random { Rng }
 import /src/schedule { Grade }
 import /src/stamp { DeviceId }
+import ./disk { Crash }
 import ./network { Percent, Span, happens }
-import ./world { Crash, World }
+import ./world { World }
 
 // A plan holds the name of every card.
 pub type CardCount = Int where 1 <= it <= 1_000_000

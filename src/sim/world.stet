@@ -8,7 +8,7 @@ import /src/journal { Damaged, Storage, StorageFailed }
 import /src/schedule { Factors, Grade }
 import /src/stamp { DeviceId }
 import ./audit { Audit, CardView, View }
-import ./disk { Disk }
+import ./disk { Crash, Disk }
 import ./network { Fate, Faults, Network, Packet }
 
 // 2027-01-01 00:00 UTC.
@@ -19,9 +19,6 @@ const sync_interval = 1h
 pub type DeviceCount = Int where 1 <= it <= 1000
 
 pub data Settings { seed: Int, factors: Factors, faults: Faults }
-
-// When the app is killed, what it wrote but didn't sync stays in the disk's cache.
-pub type Crash = kill | power_cut
 
 pub type Event =
   | answered(Answer)
@@ -35,7 +32,7 @@ pub type Event =
   | went_offline
   | clock_set(Duration)
   | crashed(Crash)
-  | crash_called_off  // A crash that was planned for the middle of a save won't come there.
+  | crash_called_off  // A crash that was planned for the middle of a save will never come.
   | restarted
   | recovered(Answer)  // The device restarted with this, and hadn't held it when it went down.
 
@@ -52,8 +49,6 @@ type Node {
   disk: Disk = Disk(),
   is_online: Bool = true,
   clock_error: Duration = 0s,
-  // How the device will crash when its disk next fails to sync.
-  coming_crash: Crash? = none,
 }
 
 pub type World {
@@ -160,24 +155,25 @@ fn World.bring_down(edit self, id: DeviceId, crash: Crash) {
   Observer.note(@now, id, :crashed(crash))
 }
 
-// Makes the device crash in the middle of its next save, or with none, not crash. Either calls off
-// a crash that's still to come.
-pub fn World.plan_crash(edit self, id: DeviceId, crash: Crash?) {
-  if @nodes[id].coming_crash is not none { Observer.note(@now, id, :crash_called_off) }
-  @nodes[id].coming_crash = crash
-  @nodes[id].disk.set_next_sync_failing(crash is not none)
+// Makes the device crash in the middle of its next save, in place of any crash that's still to
+// come.
+pub fn World.plan_crash(edit self, id: DeviceId, crash: Crash) {
+  @call_off_crash(id)
+  @nodes[id].disk.planned_crash = crash
+}
+
+fn World.call_off_crash(edit self, id: DeviceId) {
+  if @nodes[id].disk.planned_crash.take() is not none { Observer.note(@now, id, :crash_called_off) }
 }
 
 // Makes a planned crash come now, if there is one. A device that's down crashes as it restarts.
 pub fn World.hasten_crash(edit self, id: DeviceId) {
-  crash = @nodes[id].coming_crash else return
-  if @nodes[id].status is :down(_, _) { return @restart(id) }
-  @plan_crash(id, none)
-  @crash(id, crash)
+  if @nodes[id].disk.planned_crash is none { return }
+  if @nodes[id].status is :running(_) { @crash_as_planned(id) } else { @restart(id) }
 }
 
 fn World.crash_as_planned(edit self, id: DeviceId) {
-  crash = @nodes[id].coming_crash.take() else panic("a disk only fails for a planned crash")
+  crash = @nodes[id].disk.planned_crash.take() else panic("a disk only fails for a planned crash")
   @bring_down(id, crash)
 }
 
@@ -267,7 +263,7 @@ fn World.deliver(edit self, packet: Packet) {
 pub fn World.settle(edit self) -> List<View> {
   @network.stop_losing()
   for id in 0..@nodes.size {
-    @plan_crash(id, none)
+    @call_off_crash(id)
     @restart(id)
     @set_online(id, true)
   }

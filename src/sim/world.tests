@@ -65,6 +65,16 @@ test "a planned crash also comes in the middle of a merge or a restart" {
   expect views[1]["gato"].answers.size == 1 and world.audit.violations.is_empty()
 }
 
+test "a crash that's hastened comes once, and isn't said to be called off" {
+  var world = faultless_world(1)
+  crash = each(Crash.all)
+  world.plan_crash(0, crash)
+  world.hasten_crash(0)
+  world.hasten_crash(0)
+  _ = world.settle()
+  expect Observer.all == [:crashed(crash), :restarted]
+}
+
 test "any two devices sync while the others are away" {
   var world = faultless_world(4)
   other = each(1, 2, 3)

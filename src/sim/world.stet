@@ -41,14 +41,22 @@ pub port Observer {
   note(at: Moment, device: DeviceId, event: Event)
 }
 
-// A device that's down keeps what it last showed and held, only to compare its restart with.
-type Status = running(Device) | down(View, Counts)
+// A device that's down keeps what it last showed, only to compare its restart with.
+type Status = running(Device) | down(View)
 
-type Node {
-  status: Status = :down(View(), Counts()),
-  disk: Disk = Disk(),
-  is_online: Bool = true,
-  clock_error: Duration = 0s,
+type Node { status: Status, disk: Disk, is_online: Bool = true, clock_error: Duration = 0s }
+
+fn Node.new(id: DeviceId, factors: Factors) -> Node {
+  var disk = Disk()
+  started = boot(edit disk, id, factors) catch StorageFailed(_) { panic("no crash is planned yet") }
+  Node { status: :running(started), disk }
+}
+
+// Starts a device from its disk. Fails with StorageFailed if a crash is planned there.
+fn boot(edit disk: Disk, id: DeviceId, factors: Factors) -> Device {
+  with Storage = edit disk { Device.start(id, factors) } catch Damaged(_) {
+    panic("a crash can only tear a journal's last line")
+  }
 }
 
 pub type World {
@@ -62,18 +70,15 @@ pub type World {
 }
 
 pub fn World.new(device_count: DeviceCount, settings: Settings) -> World {
-  var world = World {
+  World {
     now: start_time,
     audit: Audit(settings.factors),
     factors: settings.factors,
-    nodes: List.filled_by(device_count, _ => Node {}),
+    nodes: List.filled_by(device_count, id => Node(id, settings.factors)),
     network: Network(settings.faults),
     next_sync: start_time + sync_interval,
     rng: random.new(settings.seed),
   }
-
-  for id in 0..device_count { _ = world.boot(id) }
-  world
 }
 
 pub fn World.device_count(self) -> Size { @nodes.size }
@@ -104,6 +109,15 @@ fn view_of(running: Device) -> View {
   }
 
   view
+}
+
+fn counts_in(view: View) -> Counts {
+  var counts = Counts()
+  for _, shown in view {
+    for answer in shown.answers { counts.get_or_insert(answer.stamp.device, 0) += 1 }
+  }
+
+  counts
 }
 
 // ---- What a run can do to a device
@@ -148,7 +162,7 @@ fn World.bring_down(edit self, id: DeviceId, crash: Crash) {
   if node.status is :running(running) {
     view = view_of(running)
     @audit.check_device(id, view)
-    node.status = :down(view, running.collection.counts())
+    node.status = :down(view)
   }
 
   if crash is :power_cut { node.disk.cut_power(edit @rng) }
@@ -179,27 +193,18 @@ fn World.crash_as_planned(edit self, id: DeviceId) {
 
 // Does nothing to a device that's running.
 pub fn World.restart(edit self, id: DeviceId) {
-  if @nodes[id].status is :running(_) { return }
-  recovered = @boot(id) else return @crash_as_planned(id)
-  Observer.note(@now, id, :restarted)
-  for answer in recovered { Observer.note(@now, id, :recovered(answer)) }
-}
-
-// Returns the answers that the device didn't hold when it went down, or none if the disk failed.
-fn World.boot(edit self, id: DeviceId) -> List<Answer>? {
   edit node = @nodes[id]
-  started = with Storage = edit node.disk { Device.start(id, @factors) } catch failure {
-    match failure {
-      StorageFailed(_) => return none
-      Damaged(_) => panic("a crash can only tear a journal's last line")
-    }
+  :down(shown) = node.status else return
+  started = boot(edit node.disk, id, @factors) catch StorageFailed(_) {
+    @crash_as_planned(id)
+    return
   }
 
-  :down(shown, held) = node.status else panic("only a device that's down is started")
   @audit.check_restart(id, shown, view_of(started))
-  recovered = started.collection.missing_from(held)
+  recovered = started.collection.missing_from(counts_in(shown))
   node.status = :running(started)
-  recovered
+  Observer.note(@now, id, :restarted)
+  for answer in recovered { Observer.note(@now, id, :recovered(answer)) }
 }
 
 // ---- Time and messages

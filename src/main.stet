@@ -5,10 +5,10 @@ import ./journal { Journal, Storage }
 import ./report { Detail, Reporter }
 import ./schedule { EarlyRule, Factors, OverdueRule, RightFactor, WrongFactor }
 import ./script { Script }
-import ./sim/learner { CardCount, Plan }
+import ./sim/learner { CardCount, Plan, SittingSize }
 import ./sim/network { Faults, Percent, Span }
+import ./sim/player
 import ./sim/world { DeviceCount, Observer, Settings, World }
-import ./stamp { DeviceId }
 
 // The journal's claims would say little if other code could write its file.
 claim never uses Storage.write_from except [Journal.append]
@@ -32,18 +32,17 @@ type Command =
   | simulate(Simulate)      // make up a learner's days, with crashes and wrong clocks
   | play(script: cli.File)  // follow the steps in a script
 
-type Count = Int where 1 <= it <= 4_294_967_295
 type Days = Int where 0 <= it <= 36_500
 
 data Simulate {
-  devices: DeviceCount = 3,  // how many devices the learner has
-  cards: CardCount = 12,     // how many cards there are
-  days: Days = 30,           // how long the run is
-  sitting: Count = 10,       // the most cards that are answered in one sitting
-  recall: Percent = 70,      // the percentage of answers that are right
-  offline: Percent = 50,     // the percentage of the time that a device is offline
-  crashes: Percent = 20,     // the percent chance that a device crashes in a day
-  skew: Span = 6h,           // how far a clock may be ahead or behind
+  devices: DeviceCount = 3,   // how many devices the learner has
+  cards: CardCount = 12,      // how many cards there are
+  days: Days = 30,            // how long the run is
+  sitting: SittingSize = 10,  // the most cards that are answered in one sitting
+  recall: Percent = 70,       // the percentage of answers that are right
+  offline: Percent = 50,      // the percentage of the time that a device is offline
+  crashes: Percent = 20,      // the percent chance that a device crashes in a day
+  skew: Span = 6h,            // how far a clock may be ahead or behind
 }
 
 Options is cli.Cli {
@@ -85,31 +84,6 @@ fn play(options: Options, file: cli.File) -> u8 {
   run(options, parsed.names, :scripted(parsed))
 }
 
-fn follow(edit simulated: World, written: Script) {
-  for step in written.steps {
-    match step {
-      :answer(id, grade, card) => simulated.answer(id, card, grade)
-      :wait(pause) => simulated.wait_until(simulated.now + pause)
-      :set_online(id, is_online) => simulated.set_online(id, is_online)
-      :set_clock(id, error) => simulated.set_clock(id, error)
-      :crash(id, crash) => simulated.crash(id, crash)
-      :crash_while_saving(id, crash) => simulated.plan_crash(id, crash)
-      :restart(id) => simulated.restart(id)
-      :show => {
-        Console.print("Due dates at {report.date_and_time(simulated.now)}:")
-        Console.print(report.due_table(written.names, simulated.inspect()))
-      }
-      :history(id, card) => print_history(simulated, written.names, id, card)
-    }
-  }
-}
-
-// Unlike `show`, this only reads the world and doesn't audit it, so it can't change a run.
-fn print_history(simulated: World, names: [Text], id: DeviceId, card: Str) {
-  rows = simulated.device(id)?.collection.rows(card)
-  Console.print(report.history_table(names, id, card, rows))
-}
-
 // Acts out the story in a new world, settles it and prints the report. Returns the exit code.
 fn run(options: Options, names: [Text], story: Story) -> u8 {
   var reporter = Reporter(names, options.detail)
@@ -127,7 +101,7 @@ fn run(options: Options, names: [Text], story: Story) -> u8 {
   views = with Observer = edit reporter {
     match story {
       :made_up(plan) => learner.run(edit simulated, plan, options.seed)
-      :scripted(written) => follow(edit simulated, written)
+      :scripted(written) => player.run(edit simulated, written)
     }
 
     simulated.settle()
@@ -138,7 +112,7 @@ fn run(options: Options, names: [Text], story: Story) -> u8 {
   if options.detail is not :totals { Console.print("") }
   Console.print("Due dates after a last sync, with the number of answers counted:")
   Console.print(report.due_table(names, views.map(view => some(view))))
-  if options.history is some(card) { print_history(simulated, names, 0, card) }
+  if options.history is some(card) { report.print_history(names, simulated, 0, card) }
   Console.print(reporter.totals_text())
   if options.early is :earned { Console.print(report.early_total_text(first.collection)) }
   if story is :scripted(written) and reporter.skipped_text(written.steps) is some(line) {

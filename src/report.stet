@@ -9,7 +9,7 @@ import ./history { Answer, Review, Row }
 import ./schedule { Wait }
 import ./script { Step }
 import ./sim/audit { Rule, View, Violation }
-import ./sim/world { Event, Observer }
+import ./sim/world { Event, Observer, World }
 import ./stamp { DeviceId }
 
 pub type Detail = totals | events | messages
@@ -112,7 +112,7 @@ fn Reporter.traffic(self, take line: Text) -> List<Text> {
   if @detail is :messages { [line] } else { [] }
 }
 
-pub fn date_and_time(at: Moment) -> Text { "{time.date(at)} {time.time_of_day(at.round_down(1s))}" }
+fn date_and_time(at: Moment) -> Text { "{time.date(at)} {time.time_of_day(at.round_down(1s))}" }
 
 fn review_text(review: Review) -> Text { "\"{review.card}\" {review.grade}" }
 
@@ -163,6 +163,11 @@ pub fn Reporter.skipped_text(self, steps: [Step]) -> Text? {
     + "{@totals.crashes_called_off} of {crashes} crashes while saving"
 }
 
+pub fn print_due_dates(names: [Text], at: Moment, views: [View?]) {
+  Console.print("Due dates at {date_and_time(at)}:")
+  Console.print(due_table(names, views))
+}
+
 // Has a row for each card and a column for each device. A device that's down has no view.
 pub fn due_table(names: [Text], views: [View?]) -> Text {
   var cards = Set<Text>()
@@ -182,8 +187,13 @@ fn due_cell(view: View?, card: Str) -> Text {
   "{date_and_time(due)} ({shown.answers.size})"
 }
 
+// This only reads the world and doesn't audit it, so asking for a history can't change a run.
+pub fn print_history(names: [Text], simulated: World, id: DeviceId, card: Str) {
+  Console.print(history_table(names, id, card, simulated.device(id)?.collection.rows(card)))
+}
+
 // Has a line for each of the card's answers. A device that's down has no rows to give.
-pub fn history_table(names: [Text], id: DeviceId, card: Str, rows: List<Row>?) -> Text {
+fn history_table(names: [Text], id: DeviceId, card: Str, rows: List<Row>?) -> Text {
   title = printf.replace_control_chars("History of \"{card}\" on {names[id]}:")
   held = rows else return "{title}\ndown\n"
   if held.is_empty() { return "{title}\nnew\n" }

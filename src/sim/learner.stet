@@ -15,11 +15,13 @@ pub fn card_names(count: CardCount) -> List<Text> {
   List.filled_by(count, i => "word-{(i + 1).zero_pad(digits)}")
 }
 
+// The most cards that the learner answers in one sitting.
+pub type SittingSize = Int where 1 <= it <= 4_294_967_295
+
 pub data Plan {
   days: Size,
   cards: List<Text>,
-  // The most cards that the learner answers in one sitting.
-  sitting: Size,
+  sitting: SittingSize,
   // How many of the learner's answers are right.
   recall: Percent,
   // How much of the time a device is offline.

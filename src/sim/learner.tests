@@ -116,9 +116,9 @@ test "a device crashes on the share of its days that the plan gives" {
 }
 
 // The longest of these takes three hours.
-type SittingSize = Int where 1 <= it <= 2160
+type DrawnSize = Int where 1 <= it <= 2160
 
-test "a run lasts just its days, however long a sitting is" (seed: Int, size: SittingSize) {
+test "a run lasts just its days, however long a sitting is" (seed: Int, size: DrawnSize) {
   set_time_limit(120s)
   cards = List.filled_by(3 * size, i => "word-{i}")
   var simulated = faultless_world(1)

@@ -58,6 +58,17 @@ Simulate is cli.Cli
 // What happens to the devices in a run.
 type Story = made_up(Plan) | scripted(Script)
 
+fn Story.act_out(self, edit simulated: World, seed: Int) {
+  match self {
+    :made_up(plan) => learner.run(edit simulated, plan, seed)
+    :scripted(written) => player.run(edit simulated, written)
+  }
+}
+
+fn Story.script(self) -> read Script? {
+  if self is :scripted(written) { written } else { none }
+}
+
 const first_device_names: List<Text> = ["phone", "laptop", "tablet"]
 
 fn simulate(options: Options, chosen: Simulate) -> u8 {
@@ -84,44 +95,24 @@ fn play(options: Options, file: cli.File) -> u8 {
   run(options, parsed.names, :scripted(parsed))
 }
 
+fn Options.settings(self) -> Settings {
+  Settings {
+    seed: @seed,
+    factors: Factors { right: @right, wrong: @wrong, early: @early, overdue: @overdue },
+    faults: Faults { loss: @loss, repeats: @repeats, max_delay: @delay },
+  }
+}
+
 // Acts out the story in a new world, settles it and prints the report. Returns the exit code.
 fn run(options: Options, names: [Text], story: Story) -> u8 {
-  var reporter = Reporter(names, options.detail)
-  var simulated = World(names.size, Settings {
-    seed: options.seed,
-    factors: Factors {
-      right: options.right,
-      wrong: options.wrong,
-      early: options.early,
-      overdue: options.overdue,
-    },
-    faults: Faults { loss: options.loss, repeats: options.repeats, max_delay: options.delay },
-  })
-
+  var simulated = World(names.size, options.settings()), reporter = Reporter(names, options.detail)
   views = with Observer = edit reporter {
-    match story {
-      :made_up(plan) => learner.run(edit simulated, plan, options.seed)
-      :scripted(written) => player.run(edit simulated, written)
-    }
-
+    story.act_out(edit simulated, options.seed)
     simulated.settle()
   }
 
-  first = simulated.device(0) else panic("the last sync restarts every device")
-  violations = simulated.audit.violations.keys()
-  if options.detail is not :totals { Console.print("") }
-  Console.print("Due dates after a last sync, with the number of answers counted:")
-  Console.print(report.due_table(names, views.map(view => some(view))))
-  if options.history is some(card) { report.print_history(names, simulated, 0, card) }
-  Console.print(reporter.totals_text())
-  if options.early is :earned { Console.print(report.early_total_text(first.collection)) }
-  if story is :scripted(written) and reporter.skipped_text(written.steps) is some(line) {
-    Console.print(line)
-  }
-
-  Console.print("")
-  Console.print(report.verdict(names, violations))
-  if violations.is_empty() { 0 } else { 1 }
+  reporter.print_ending(simulated, views, options.history, story.script())
+  if simulated.audit.violations.is_empty() { 0 } else { 1 }
 }
 
 fn main() -> u8 {

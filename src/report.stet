@@ -3,35 +3,19 @@
 import printf
 import time
 import unicode
-import ./collection { Collection }
 import ./device { Message }
 import ./history { Answer, Review, Row }
 import ./schedule { Wait }
-import ./script { Step }
+import ./script { Script }
 import ./sim/audit { Rule, View, Violation }
 import ./sim/world { Event, Observer, World }
 import ./stamp { DeviceId }
+import ./totals { Totals }
 
 pub type Detail = totals | events | messages
 
-type Totals {
-  saved: Int = 0,
-  interrupted: Int = 0,
-  recovered: Int = 0,
-  merged: Int = 0,
-  late: Int = 0,
-  repeats_ignored: Int = 0,
-  sent: Int = 0,
-  lost: Int = 0,
-  repeated: Int = 0,
-  missed: Int = 0,
-  crashes: Int = 0,
-  not_answered: Int = 0,
-  crashes_called_off: Int = 0,
-}
-
 // Counts a run's events, and prints as many of them as `detail` asks for.
-pub type Reporter { names: List<Text>, detail: Detail, totals: Totals = Totals {} }
+pub type Reporter { names: List<Text>, detail: Detail, totals: Totals = Totals() }
 
 pub fn Reporter.new(take names: List<Text>, detail: Detail) -> Reporter {
   Reporter { names, detail }
@@ -44,30 +28,6 @@ pub Reporter is Observer {
     for line in @describe(event) {
       Console.print(printf.replace_control_chars("{date_and_time(at)}  {@names[id]} {line}"))
     }
-  }
-}
-
-fn Totals.count(edit self, id: DeviceId, event: Event) {
-  match event {
-    :answered(_) => @saved += 1
-    :interrupted(_) => @interrupted += 1
-    // Any other was in an interrupted merge, and is counted for the device that it was given on.
-    :recovered(answer) => if answer.stamp.device == id { @recovered += 1 }
-    :sent(_, _, fate) => {
-      @sent += 1
-      if fate is :lost { @lost += 1 }
-      if fate is :repeated { @repeated += 1 }
-    }
-    :received(_, message, merged) => {
-      @merged += merged.size
-      @late += merged.count(one => one.later_answers > 0)
-      @repeats_ignored += message.answers().size - merged.size
-    }
-    :missed(_, _) | :merge_interrupted(_, _) => @missed += 1
-    :crashed(_) => @crashes += 1
-    :not_answered(_) => @not_answered += 1
-    :crash_called_off => @crashes_called_off += 1
-    :went_online | :went_offline | :clock_set(_) | :restarted => {}
   }
 }
 
@@ -130,37 +90,22 @@ fn message_text(message: Message) -> Text {
   }
 }
 
-pub fn Reporter.totals_text(self) -> Text {
-  totals = @totals
-  recovered = if totals.interrupted > 0 { ", {totals.recovered} of them recovered" } else { "" }
-  """
-    Answers:  {totals.saved} saved, {totals.interrupted} interrupted by a crash{recovered}
-    Merges:   {totals.merged} made, {totals.late} of them late, {totals.repeats_ignored} repeats ignored
-    Messages: {totals.sent} sent, {totals.lost} lost, {totals.repeated} repeated, {totals.missed} missed
-    Crashes:  {totals.crashes}
-    """
-}
-
-// The line that the totals gain under `--early earned`.
-pub fn early_total_text(held: Collection) -> Text {
-  var early = 0, right = 0
-  for _, past in held.by_card {
-    rows = past.rows()
-    early += rows.count(row => row.credit is :early(_))
-    right += rows.count(row => row.answer.review.grade is :right)
-  }
-
-  "Early:    {early} of {right} right answers"
-}
-
-// The line that ends the totals of a script's run, or none if it skipped none of these steps.
-pub fn Reporter.skipped_text(self, steps: [Step]) -> Text? {
-  if @totals.not_answered == 0 and @totals.crashes_called_off == 0 { return none }
-
-  answers = steps.count(step => step is :answer(_, _, _))
-  crashes = steps.count(step => step is :crash_while_saving(_, _))
-  "Skipped:  {@totals.not_answered} of {answers} answers, "
-    + "{@totals.crashes_called_off} of {crashes} crashes while saving"
+// Prints what follows the last sync, which left the devices showing these views.
+pub fn Reporter.print_ending(
+  self,
+  settled: World,
+  views: [View],
+  history_card: Text?,
+  played: Script?,
+) {
+  first = settled.device(0) else panic("the last sync restarts every device")
+  if @detail is not :totals { Console.print("") }
+  Console.print("Due dates after a last sync, with the number of answers counted:")
+  Console.print(due_table(@names, views.map(view => some(view))))
+  if history_card is some(card) { print_history(@names, settled, 0, card) }
+  for line in @totals.lines(first.collection, played) { Console.print(line) }
+  Console.print("")
+  Console.print(verdict(@names, settled.audit.violations.keys()))
 }
 
 pub fn print_due_dates(names: [Text], at: Moment, views: [View?]) {
@@ -169,7 +114,7 @@ pub fn print_due_dates(names: [Text], at: Moment, views: [View?]) {
 }
 
 // Has a row for each card and a column for each device. A device that's down has no view.
-pub fn due_table(names: [Text], views: [View?]) -> Text {
+fn due_table(names: [Text], views: [View?]) -> Text {
   var cards = Set<Text>()
   for view in views {
     if view is some(shown) { cards.extend(shown.keys()) }
@@ -219,7 +164,7 @@ fn wait_text(wait: Wait) -> Text {
 }
 
 // Has a line for each rule, which names the first place that it was broken.
-pub fn verdict(names: [Text], violations: [Violation]) -> Text {
+fn verdict(names: [Text], violations: [Violation]) -> Text {
   Rule.all
     .map(rule => {
       first = violations.first_where(violation => violation.rule == rule)

@@ -1,6 +1,6 @@
 // All the answers that one device holds, listed both by the device that gave them and by card.
 import ./history { Answer, History, Row }
-import ./schedule { Factors }
+import ./schedule { Policy }
 import ./stamp { DeviceId, Stamp }
 
 // How many answers a collection holds from each device. It holds a device's answers from the first
@@ -8,7 +8,7 @@ import ./stamp { DeviceId, Stamp }
 pub type Counts = Map<DeviceId, Size>
 
 pub type Collection {
-  pub readonly factors: Factors,
+  pub readonly policy: Policy,
   pub readonly by_device: Map<DeviceId, List<Answer>>,
   pub readonly by_card: Map<Text, History>,
   // This is the device's hybrid logical clock.
@@ -28,7 +28,7 @@ pub type Collection {
   }
 
   claim every card, past in @by_card {
-    past.factors == @factors
+    past.policy == @policy
       and every answer in past.answers { answer.review.card == card and lists(@by_device, answer) }
   }
 
@@ -68,11 +68,11 @@ pub spec fn Collection.agrees_with(self, other: Collection) -> Bool {
   }
 }
 
-pub fn Collection.new(factors: Factors) -> Collection {
-  claim result.factors == factors
+pub fn Collection.new(policy: Policy) -> Collection {
+  claim result.policy == policy
   claim every answer: Answer { not result.holds(answer) }
 
-  Collection { factors, by_device: Map(), by_card: Map(), latest: none }
+  Collection { policy, by_device: Map(), by_card: Map(), latest: none }
 }
 
 pub fn Collection.count_from(self, device: DeviceId) -> Size { @by_device.get(device)?.size else 0 }
@@ -90,7 +90,7 @@ pub fn Collection.is_next(self, answer: Answer) -> Bool {
 pub fn Collection.add(edit self, answer: Answer) -> Size {
   proved require @is_next(answer)
 
-  claim @factors == old @factors
+  claim @policy == old @policy
   claim every device: DeviceId {
     @count_from(device)
       == (old self).count_from(device) + if device == answer.stamp.device { 1 } else { 0 }
@@ -102,14 +102,14 @@ pub fn Collection.add(edit self, answer: Answer) -> Size {
 
   if @latest is not some(stamp) or stamp.is_before(answer.stamp) { @latest = answer.stamp }
   @by_device.get_or_insert(answer.stamp.device, []).push(answer)
-  @by_card.get_or_insert(answer.review.card, History(@factors)).insert(answer)
+  @by_card.get_or_insert(answer.review.card, History(@policy)).insert(answer)
 }
 
 // Returns none for a card that has never been answered.
 pub fn Collection.due(self, card: Str) -> Moment? {
   claim if @by_card.get(card) is some(past) and past.answers.last() is some(last) {
     result
-      == last.review.answered_at + Duration.from_seconds(history.wait_after(past.answers, @factors))
+      == last.review.answered_at + Duration.from_seconds(history.wait_after(past.answers, @policy))
   } else {
     result is none
   }
@@ -118,7 +118,7 @@ pub fn Collection.due(self, card: Str) -> Moment? {
 }
 
 pub proof fn same_answers_give_same_due_dates(a: Collection, b: Collection, card: Text) {
-  require a.factors == b.factors
+  require a.policy == b.policy
   require every answer: Answer { a.holds(answer) == b.holds(answer) }
 
   claim a.due(card) == b.due(card)
@@ -138,7 +138,7 @@ pub fn Collection.rows(self, card: Str) -> List<Row> {
 }
 
 pub proof fn same_answers_give_same_histories(a: Collection, b: Collection, card: Text) {
-  require a.factors == b.factors
+  require a.policy == b.policy
   require every answer: Answer { a.holds(answer) == b.holds(answer) }
 
   claim a.rows(card) == b.rows(card)

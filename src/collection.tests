@@ -1,13 +1,11 @@
-import ./samples { answer_on, day }
-
-const factors = Factors { right: 2, wrong: 0.5 }
+import ./samples { answer_on, day, doubling }
 
 const first = answer_on(1, 0, :right)
 const second = answer_on(5, 0, :right, "perro", number: 1)
 const elsewhere = answer_on(3, 1, :right)
 
 fn collection_of(answers: [Answer]) -> Collection {
-  var collection = Collection(factors)
+  var collection = Collection(doubling)
   for answer in answers {
     if collection.is_next(answer) { _ = collection.add(answer) }
   }

@@ -8,7 +8,7 @@ part proofs/restart, proofs/sync
 import ./collection { Collection, Counts }
 import ./history { Answer, Review }
 import ./journal { Damaged, Journal, Storage }
-import ./schedule { Factors }
+import ./schedule { Policy }
 import ./stamp { DeviceId, Stamp }
 
 pub type Device { pub readonly id: DeviceId, pub readonly collection: Collection, journal: Journal }
@@ -48,8 +48,8 @@ pub data Receipt { merged: List<Merged>, reply: Message? }
 spec fn has_disk_failed() -> Bool { Storage.write_from failed _ or Storage.sync failed _ }
 
 // Starts a device from what's in its Storage, which is nothing the first time.
-pub fn Device.start(id: DeviceId, factors: Factors) -> Device {
-  claim if succeeds { result.id == id and result.collection.factors == factors }
+pub fn Device.start(id: DeviceId, policy: Policy) -> Device {
+  claim if succeeds { result.id == id and result.collection.policy == policy }
 
   // Its journal is the one on the disk, and it holds every answer that it held before a crash.
   claim if succeeds { result.journal.has_survived() }
@@ -67,9 +67,9 @@ pub fn Device.start(id: DeviceId, factors: Factors) -> Device {
   }
 
   (journal, saved) = Journal.open()
-  var collection = Collection(factors)
+  var collection = Collection(policy)
   for index, answer in saved {
-    invariant collection.factors == factors
+    invariant collection.policy == policy
     invariant every held: Answer { collection.holds(held) == saved[..index].has(held) }
 
     invariant every later, one in saved[..index] {
@@ -123,7 +123,7 @@ pub fn Device.answer(edit self, review: Review) -> Answer {
   }
 
   claim if fails { identical(self, old self) }
-  claim @id == old @id and @collection.factors == old @collection.factors
+  claim @id == old @id and @collection.policy == old @collection.policy
   claim (old @journal.saved).is_prefix_of(@journal.saved)
   claim before Storage.write_from(offset, _) { offset >= (old @journal.saved).size }
   claim fails == has_disk_failed()
@@ -151,7 +151,7 @@ fn Device.take_in(edit self, answer: Answer) -> Size {
 
   claim if fails { identical(self, old self) }
   claim fails == has_disk_failed()
-  claim @id == old @id and @collection.factors == old @collection.factors
+  claim @id == old @id and @collection.policy == old @collection.policy
   claim (old @journal.saved).is_prefix_of(@journal.saved)
 
   @journal.append(answer)
@@ -184,7 +184,7 @@ spec fn is_full_reply(reply: Message?, message: Message, held: Collection) -> Bo
 }
 
 pub fn Device.receive(edit self, message: Message) -> Receipt {
-  claim @id == old @id and @collection.factors == old @collection.factors
+  claim @id == old @id and @collection.policy == old @collection.policy
   claim every held: Answer {
     if (old @collection).holds(held) { @collection.holds(held) }
   }
@@ -223,7 +223,7 @@ fn Device.merge(edit self, answers: [Answer]) -> List<Merged> {
   claim (old @journal.saved).is_prefix_of(@journal.saved)
   claim fails == has_disk_failed()
   claim if answers.is_empty() { identical(self, old self) }
-  claim @id == old @id and @collection.factors == old @collection.factors
+  claim @id == old @id and @collection.policy == old @collection.policy
   claim every held: Answer {
     if (old @collection).holds(held) { @collection.holds(held) }
   }

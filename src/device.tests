@@ -1,21 +1,19 @@
 import ./journal { Storage, StorageFailed }
-import ./samples { day }
+import ./samples { day, doubling }
 import ./schedule { Grade }
 import ./sim/disk { Disk }
-
-const factors = Factors { right: 2, wrong: 0.5 }
 
 // A device with its own disk.
 type Rig { device: Device, disk: Disk }
 
 fn Rig.new(id: DeviceId) -> Rig {
   var disk = Disk()
-  device = with Storage = edit disk { Device.start(id, factors) }
+  device = with Storage = edit disk { Device.start(id, doubling) }
   Rig { device, disk }
 }
 
 fn Rig.restart(edit self) {
-  @device = with Storage = edit @disk { Device.start(@device.id, factors) }
+  @device = with Storage = edit @disk { Device.start(@device.id, doubling) }
 }
 
 fn Rig.answer(edit self, grade: Grade, answered_at: Moment) -> Answer {
@@ -93,5 +91,5 @@ test "a device won't start from a journal whose next answer from a device skips 
   first = phone.answer(:right, day(0))
   journal.append(first)
   journal.append(Answer { ..phone.answer(:right, day(1)), number: each(0, 2) })
-  expect Device.start(0, factors) fails Damaged { line_number: 2 }
+  expect Device.start(0, doubling) fails Damaged { line_number: 2 }
 }

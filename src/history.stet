@@ -1,6 +1,6 @@
 // One card's answers in timestamp order, and the due date that follows from them.
 import json { Json }
-import ./schedule { Factors, Gaps, Grade, Wait }
+import ./schedule { Gaps, Grade, Policy, Wait }
 import ./stamp { Stamp }
 
 // What the learner did.
@@ -29,10 +29,10 @@ spec fn last_gaps(answers: [Answer]) -> Gaps {
 }
 
 // The wait that's left by running through these answers from the first.
-pub spec fn wait_after(answers: [Answer], factors: Factors) -> Wait {
+pub spec fn wait_after(answers: [Answer], policy: Policy) -> Wait {
   last = answers.last() else return schedule.new_card_wait
-  before = wait_after(answers[..answers.size - 1], factors)
-  factors.next_wait(before, last.review.grade, last_gaps(answers))
+  before = wait_after(answers[..answers.size - 1], policy)
+  policy.next_wait(before, last.review.grade, last_gaps(answers))
 }
 
 pub spec fn in_order(answers: [Answer]) -> Bool {
@@ -40,32 +40,32 @@ pub spec fn in_order(answers: [Answer]) -> Bool {
 }
 
 pub type History {
-  pub readonly factors: Factors,
+  pub readonly policy: Policy,
   pub readonly answers: List<Answer>,
   // The wait after each answer, so that a late one only recomputes those that follow it.
   waits: List<Wait>,
 }
   claim in_order(@answers)
   claim @waits.size == @answers.size
-  claim every i, wait in @waits { wait == wait_after(@answers[..i + 1], @factors) }
+  claim every i, wait in @waits { wait == wait_after(@answers[..i + 1], @policy) }
 
-pub fn History.new(factors: Factors) -> History {
-  claim result.factors == factors and result.answers.is_empty()
+pub fn History.new(policy: Policy) -> History {
+  claim result.policy == policy and result.answers.is_empty()
 
-  History { factors, answers: [], waits: [] }
+  History { policy, answers: [], waits: [] }
 }
 
 // Working out a gap slows a merge of many late answers, so each is left to the rule that uses it.
-fn gaps_at(answers: [Answer], index: Size, factors: Factors) -> Gaps {
+fn gaps_at(answers: [Answer], index: Size, policy: Policy) -> Gaps {
   if index == 0 { return Gaps {} }
   previous = answers[index - 1]
   answered_at = answers[index].review.answered_at
   var gaps = Gaps {}
-  if factors.early is :earned {
+  if policy.early is :earned {
     gaps.from_clock = schedule.gap_between(previous.review.answered_at, answered_at)
   }
 
-  if factors.overdue is :gap {
+  if policy.overdue is :gap {
     gaps.from_stamp = schedule.gap_between(previous.stamp.reading, answered_at)
   }
 
@@ -77,7 +77,7 @@ fn gaps_at(answers: [Answer], index: Size, factors: Factors) -> Gaps {
 pub fn History.insert(edit self, answer: Answer) -> Size {
   proved require every held in @answers { held.stamp != answer.stamp }
 
-  claim @factors == old @factors
+  claim @policy == old @policy
   claim result <= (old @answers).size
   claim @answers.size == (old @answers).size + 1
   claim every any_answer: Answer {
@@ -91,11 +91,11 @@ pub fn History.insert(edit self, answer: Answer) -> Size {
     invariant @waits.size == i
 
     // The waits before this answer are up to date.
-    invariant every j, wait in @waits { wait == wait_after(@answers[..j + 1], @factors) }
+    invariant every j, wait in @waits { wait == wait_after(@answers[..j + 1], @policy) }
 
-    gaps = gaps_at(@answers, i, @factors)
+    gaps = gaps_at(@answers, i, @policy)
     previous = @waits.last() else schedule.new_card_wait
-    @waits.push(@factors.next_wait(previous, @answers[i].review.grade, gaps))
+    @waits.push(@policy.next_wait(previous, @answers[i].review.grade, gaps))
   }
 
   @answers.size - 1 - place
@@ -104,7 +104,7 @@ pub fn History.insert(edit self, answer: Answer) -> Size {
 // Returns none for a card that has never been answered.
 pub fn History.due(self) -> Moment? {
   claim if @answers.last() is some(last) {
-    result == last.review.answered_at + Duration.from_seconds(wait_after(@answers, @factors))
+    result == last.review.answered_at + Duration.from_seconds(wait_after(@answers, @policy))
   } else {
     result is none
   }
@@ -120,17 +120,17 @@ pub type Credit = full | early(Int) | overdue(Int)
 pub data Row { answer: Answer, credit: Credit, wait: Wait, due: Moment }
 
 // The row for the last of these answers.
-pub spec fn last_row(answers: [Answer], factors: Factors) -> Row {
+pub spec fn last_row(answers: [Answer], policy: Policy) -> Row {
   require not answers.is_empty()
 
   answer = answers[answers.size - 1]
-  before = wait_after(answers[..answers.size - 1], factors)
+  before = wait_after(answers[..answers.size - 1], policy)
   from_clock = last_gaps(answers).from_clock else before
   from_stamp = last_gaps(answers).from_stamp else before
-  is_early = factors.early is :earned and answer.review.grade is :right and from_clock < before
-  is_overdue = factors.overdue is :gap and from_stamp > before
+  is_early = policy.early is :earned and answer.review.grade is :right and from_clock < before
+  is_overdue = policy.overdue is :gap and from_stamp > before
   percent = (100 * if is_early { from_clock } else { from_stamp }).floor_div(before)
-  wait = wait_after(answers, factors)
+  wait = wait_after(answers, policy)
   Row {
     answer,
     credit: if is_early { :early(percent) } else if is_overdue { :overdue(percent) } else { :full },
@@ -142,14 +142,14 @@ pub spec fn last_row(answers: [Answer], factors: Factors) -> Row {
 fn History.row(self, index: Size) -> Row {
   proved require index < @answers.size
 
-  claim result == last_row(@answers[..index + 1], @factors)
+  claim result == last_row(@answers[..index + 1], @policy)
 
   answer = @answers[index]
   before = if index == 0 { schedule.new_card_wait } else { @waits[index - 1] }
-  gaps = gaps_at(@answers, index, @factors)
-  credit: Credit = if @factors.early_gap(before, answer.review.grade, gaps) is some(seconds) {
+  gaps = gaps_at(@answers, index, @policy)
+  credit: Credit = if @policy.early_gap(before, answer.review.grade, gaps) is some(seconds) {
     :early(100 * seconds / before)
-  } else if @factors.overdue_gap(before, gaps) is some(seconds) {
+  } else if @policy.overdue_gap(before, gaps) is some(seconds) {
     :overdue(100 * seconds / before)
   } else {
     :full
@@ -165,14 +165,14 @@ fn History.row(self, index: Size) -> Row {
 
 pub fn History.rows(self) -> List<Row> {
   claim result.size == @answers.size
-  claim every i, row in result { row == last_row(@answers[..i + 1], @factors) }
+  claim every i, row in result { row == last_row(@answers[..i + 1], @policy) }
   claim result.last()?.due == @due()
 
   List.filled_by(@answers.size, i => @row(i))
 }
 
 pub proof fn arrival_order_is_ignored(a: History, b: History) {
-  require a.factors == b.factors
+  require a.policy == b.policy
   require every answer in a.answers { b.answers.has(answer) }
   require every answer in b.answers { a.answers.has(answer) }
 
@@ -193,7 +193,7 @@ pub proof fn stamps_bound_the_next_wait(past: History, earlier: Size, later: Siz
   )
   spec longest = max(past.rows()[later - 1].wait, since)
 
-  claim past.rows()[later].wait <= (longest * past.factors.right.units).ceil_div(1000)
+  claim past.rows()[later].wait <= (longest * past.policy.right.units).ceil_div(1000)
 
   before = past.rows()[later - 1].wait
   gaps = last_gaps(past.answers[..later + 1])
@@ -202,13 +202,13 @@ pub proof fn stamps_bound_the_next_wait(past: History, earlier: Size, later: Siz
   prove past.answers[earlier].stamp.reading <= past.answers[later - 1].stamp.reading
   prove gaps.from_stamp is some(gap) and gap <= since
   prove past.rows()[later].wait
-    == past.factors.next_wait(before, past.answers[later].review.grade, gaps)
+    == past.policy.next_wait(before, past.answers[later].review.grade, gaps)
 }
 
 // Measuring from the previous stamp never leaves a longer wait than measuring from the previous
 // clock would. Device.answer proves that no stamp is behind its own answer's clock.
 pub proof fn stamps_never_lengthen_a_wait(
-  factors: Factors,
+  policy: Policy,
   wait: Wait,
   previous: Answer,
   answer: Answer,
@@ -217,7 +217,7 @@ pub proof fn stamps_never_lengthen_a_wait(
 
   spec gap = schedule.gap_between(previous.review.answered_at, answer.review.answered_at)
   spec by_clocks =
-    factors.next_wait(wait, answer.review.grade, Gaps { from_clock: gap, from_stamp: gap })
+    policy.next_wait(wait, answer.review.grade, Gaps { from_clock: gap, from_stamp: gap })
 
-  claim factors.next_wait(wait, answer.review.grade, last_gaps([previous, answer])) <= by_clocks
+  claim policy.next_wait(wait, answer.review.grade, last_gaps([previous, answer])) <= by_clocks
 }

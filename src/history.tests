@@ -1,8 +1,6 @@
 import random
-import ./samples { answer_on, day }
+import ./samples { answer_on, day, doubling }
 import ./schedule { EarlyRule, OverdueRule }
-
-const factors = Factors { right: 2, wrong: 0.5 }
 
 fn history_of(
   answers: [Answer],
@@ -12,7 +10,7 @@ fn history_of(
   // A history is never given two answers with one stamp, since its collection turns repeats away.
   require Set.of(answers.map(answer => answer.stamp)).size == answers.size
 
-  var history = History(Factors { ..factors, early, overdue })
+  var history = History(Policy { ..doubling, early, overdue })
   for answer in answers { _ = history.insert(answer) }
   history
 }

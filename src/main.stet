@@ -3,7 +3,7 @@ import cli
 import io
 import ./journal { Journal, Storage }
 import ./report { Detail, Reporter }
-import ./schedule { EarlyRule, Factors, OverdueRule, RightFactor, WrongFactor }
+import ./schedule { EarlyRule, OverdueRule, Policy, RightFactor, WrongFactor }
 import ./script { Script }
 import ./sim/learner { CardCount, Plan, SittingSize }
 import ./sim/network { Faults, Percent, Span }
@@ -98,7 +98,7 @@ fn play(options: Options, file: cli.File) -> u8 {
 fn Options.settings(self) -> Settings {
   Settings {
     seed: @seed,
-    factors: Factors { right: @right, wrong: @wrong, early: @early, overdue: @overdue },
+    policy: Policy { right: @right, wrong: @wrong, early: @early, overdue: @overdue },
     faults: Faults { loss: @loss, repeats: @repeats, max_delay: @delay },
   }
 }

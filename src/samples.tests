@@ -1,7 +1,9 @@
-// Days and answers for the tests of several modules.
+// A policy, days and answers for the tests of several modules.
 import ./history { Answer, Review }
-import ./schedule { Grade }
+import ./schedule { Grade, Policy }
 import ./stamp { DeviceId, Stamp }
+
+pub const doubling = Policy { right: 2, wrong: 0.5 }
 
 pub fn day(n: Int) -> Moment { Moment.epoch() + 24h * n }
 

@@ -14,7 +14,8 @@ pub type EarlyRule = full | earned
 // What an answer's factor multiplies if it comes after the card's wait is over.
 pub type OverdueRule = wait | gap
 
-pub data Factors {
+// All that the learner chooses about waits. Every device of a run has the same one.
+pub data Policy {
   right: RightFactor,
   wrong: WrongFactor,
   early: EarlyRule = :full,
@@ -48,7 +49,7 @@ pub fn gap_between(previous: Moment, answered_at: Moment) -> Gap {
 }
 
 // Returns the gap of an answer that's early, or none for any other.
-pub fn Factors.early_gap(self, wait: Wait, grade: Grade, gaps: Gaps) -> Gap? {
+pub fn Policy.early_gap(self, wait: Wait, grade: Grade, gaps: Gaps) -> Gap? {
   if @early is :earned and grade is :right and gaps.from_clock is some(seconds) and seconds < wait {
     seconds
   } else {
@@ -57,7 +58,7 @@ pub fn Factors.early_gap(self, wait: Wait, grade: Grade, gaps: Gaps) -> Gap? {
 }
 
 // Returns the gap of an answer that's overdue, or none for any other.
-pub fn Factors.overdue_gap(self, wait: Wait, gaps: Gaps) -> Gap? {
+pub fn Policy.overdue_gap(self, wait: Wait, gaps: Gaps) -> Gap? {
   if @overdue is :gap and gaps.from_stamp is some(seconds) and seconds > wait {
     seconds
   } else {
@@ -65,7 +66,7 @@ pub fn Factors.overdue_gap(self, wait: Wait, gaps: Gaps) -> Gap? {
   }
 }
 
-pub fn Factors.next_wait(self, wait: Wait, grade: Grade, gaps: Gaps) -> Wait {
+pub fn Policy.next_wait(self, wait: Wait, grade: Grade, gaps: Gaps) -> Wait {
   spec from_clock = gaps.from_clock else wait
   spec from_stamp = gaps.from_stamp else wait
   spec is_early = @early is :earned and grade is :right and from_clock < wait
@@ -125,13 +126,13 @@ pub fn Factors.next_wait(self, wait: Wait, grade: Grade, gaps: Gaps) -> Wait {
 
 // Choosing `gap` only changes what an overdue answer leaves, and never makes that shorter.
 pub proof fn gap_only_adds_to_overdue_answers(
-  factors: Factors,
+  policy: Policy,
   wait: Wait,
   grade: Grade,
   gaps: Gaps,
 ) {
-  spec by_wait = Factors { ..factors, overdue: :wait }.next_wait(wait, grade, gaps)
-  spec by_gap = Factors { ..factors, overdue: :gap }.next_wait(wait, grade, gaps)
+  spec by_wait = Policy { ..policy, overdue: :wait }.next_wait(wait, grade, gaps)
+  spec by_gap = Policy { ..policy, overdue: :gap }.next_wait(wait, grade, gaps)
 
   claim if gaps.from_stamp is some(seconds) and seconds > wait {
     by_gap >= by_wait

@@ -1,4 +1,4 @@
-const usual = Factors { right: 2.5, wrong: 0.5 }
+const usual = Policy { right: 2.5, wrong: 0.5 }
 
 // The gaps of a card's first answer.
 const first = Gaps {}
@@ -9,13 +9,13 @@ test "a right answer lengthens the wait, and a wrong one shortens it" {
 }
 
 test "a factor that's close to 1 still moves a short wait" {
-  gentle = Factors { right: 1.001, wrong: 0.999 }
+  gentle = Policy { right: 1.001, wrong: 0.999 }
   expect gentle.next_wait(100, :right, first) == 101
   expect gentle.next_wait(100, :wrong, first) == 99
 }
 
 test "a wait stays between a minute and 36,500 days" {
-  extreme = Factors { right: 9_000_000_000_000_000, wrong: 0 }
+  extreme = Policy { right: 9_000_000_000_000_000, wrong: 0 }
   expect extreme.next_wait(each(60, longest_wait), :right, first) == 3_153_600_000
   expect extreme.next_wait(each(60, longest_wait), :wrong, first) == 60
 }
@@ -30,7 +30,7 @@ test "a gap is rounded down to whole seconds, and is never negative" {
 // The gaps of an answer that follows one whose stamp has its own clock's reading.
 fn after(seconds: Gap) -> Gaps { Gaps { from_clock: seconds, from_stamp: seconds } }
 
-const earned = Factors { ..usual, early: :earned }
+const earned = Policy { ..usual, early: :earned }
 
 test "an early right answer adds what its gap earns, rounded up" {
   expect earned.next_wait(1000, :right, after(0)) == 1000
@@ -47,27 +47,27 @@ test "any other answer counts in full" {
 }
 
 test "an early answer stops at the longest wait" {
-  extreme = Factors { ..earned, right: 9_000_000_000_000_000 }
+  extreme = Policy { ..earned, right: 9_000_000_000_000_000 }
   expect extreme.next_wait(60, :right, after(0)) == 60
   expect extreme.next_wait(60, :right, after(1)) == 3_153_600_000
   expect extreme.next_wait(longest_wait, :right, after(longest_wait - 1)) == 3_153_600_000
 }
 
-const by_gap = Factors { ..usual, overdue: :gap }
+const by_gap = Policy { ..usual, overdue: :gap }
 
 test "an overdue answer's factor multiplies its gap, with the usual rounding" {
-  factors = Factors { ..by_gap, early: each(EarlyRule.all) }
-  expect factors.next_wait(1000, :right, after(1200)) == 3000
-  expect factors.next_wait(1000, :wrong, after(1200)) == 600
-  expect factors.next_wait(1000, :right, after(1001)) == 2503
-  expect factors.next_wait(1000, :wrong, after(1003)) == 501
+  policy = Policy { ..by_gap, early: each(EarlyRule.all) }
+  expect policy.next_wait(1000, :right, after(1200)) == 3000
+  expect policy.next_wait(1000, :wrong, after(1200)) == 600
+  expect policy.next_wait(1000, :right, after(1001)) == 2503
+  expect policy.next_wait(1000, :wrong, after(1003)) == 501
 }
 
 test "an answer that isn't overdue changes the wait as it does under the other rule" {
   gaps = each(first, after(0), after(999), after(1000))
   expect by_gap.next_wait(1000, :right, gaps) == 2500
   expect by_gap.next_wait(1000, :wrong, gaps) == 500
-  expect Factors { ..by_gap, early: :earned }.next_wait(1000, :right, after(100)) == 1150
+  expect Policy { ..by_gap, early: :earned }.next_wait(1000, :right, after(100)) == 1150
 }
 
 test "a wrong answer shortens the wait, however overdue it is" {
@@ -78,20 +78,20 @@ test "a wrong answer shortens the wait, however overdue it is" {
 
 test "an overdue answer's wait stays between a minute and 36,500 days" {
   gaps = after(each(longest_wait + 1, 1 << 56))
-  extreme = Factors { ..by_gap, right: 9_000_000_000_000_000, wrong: 0 }
+  extreme = Policy { ..by_gap, right: 9_000_000_000_000_000, wrong: 0 }
   expect extreme.next_wait(each(60, longest_wait), :right, gaps) == 3_153_600_000
   expect extreme.next_wait(each(60, longest_wait), :wrong, gaps) == 60
-  expect Factors { ..by_gap, wrong: 0.999 }.next_wait(longest_wait, :wrong, after(1 << 56))
+  expect Policy { ..by_gap, wrong: 0.999 }.next_wait(longest_wait, :wrong, after(1 << 56))
     == 3_153_599_999
 }
 
 test "only the gap from the stamp makes an answer overdue, and only the other makes it early" {
-  factors = Factors { ..by_gap, early: :earned }
-  expect factors.next_wait(1000, :right, Gaps { from_clock: 9000, from_stamp: 1200 }) == 3000
-  expect factors.next_wait(1000, :wrong, Gaps { from_clock: 9000, from_stamp: 1200 }) == 600
-  expect factors.next_wait(1000, :right, Gaps { from_clock: 100, from_stamp: 0 }) == 1150
+  policy = Policy { ..by_gap, early: :earned }
+  expect policy.next_wait(1000, :right, Gaps { from_clock: 9000, from_stamp: 1200 }) == 3000
+  expect policy.next_wait(1000, :wrong, Gaps { from_clock: 9000, from_stamp: 1200 }) == 600
+  expect policy.next_wait(1000, :right, Gaps { from_clock: 100, from_stamp: 0 }) == 1150
 
   neither = Gaps { from_clock: each(1000, 9000), from_stamp: each(0, 999, 1000) }
-  expect factors.next_wait(1000, :right, neither) == 2500
-  expect factors.next_wait(1000, :wrong, neither) == 500
+  expect policy.next_wait(1000, :right, neither) == 2500
+  expect policy.next_wait(1000, :wrong, neither) == 500
 }

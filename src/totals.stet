@@ -56,7 +56,7 @@ pub fn Totals.lines(self, held: Collection, played: Script?) -> List<Text> {
     "Crashes:  {@crashes}",
   ]
 
-  if held.factors.early is :earned {
+  if held.policy.early is :earned {
     (early, right) = count_early_and_right(held)
     lines.push("Early:    {early} of {right} right answers")
   }

@@ -14,7 +14,7 @@ pub fn one_sync_is_enough(edit a: Device, edit b: Device) {
     }
   }
 
-  claim if succeeds and do_agree and a.collection.factors == b.collection.factors {
+  claim if succeeds and do_agree and a.collection.policy == b.collection.policy {
     every card: Text { a.collection.due(card) == b.collection.due(card) }
   }
 
@@ -44,11 +44,11 @@ pub fn one_sync_is_enough(edit a: Device, edit b: Device) {
   }
 
   prove every card: Text {
-    if do_agree and a.collection.factors == b.collection.factors {
+    if do_agree and a.collection.policy == b.collection.policy {
       a.collection.due(card) == b.collection.due(card)
     }
   } by {
-    if do_agree and a.collection.factors == b.collection.factors {
+    if do_agree and a.collection.policy == b.collection.policy {
       collection.same_answers_give_same_due_dates(a.collection, b.collection, card)
     }
   }

@@ -3,7 +3,7 @@
 // It orders answers and works out due dates in its own plain way. Don't share that code with the
 // devices, or one slip would change both.
 import /src/history { Answer, Review }
-import /src/schedule { Factors }
+import /src/schedule { Policy }
 import /src/stamp { DeviceId }
 
 pub table Rule | text: Str {
@@ -23,7 +23,7 @@ pub type View = Map<Text, CardView>
 type Position = (Moment, Size, DeviceId)
 
 pub type Audit {
-  factors: Factors,
+  policy: Policy,
   // How many times the learner made each review, and how many of those were confirmed as saved.
   // One that a crash interrupted is allowed to survive, but doesn't have to.
   attempted: Map<Review, Int> = Map(),
@@ -32,7 +32,7 @@ pub type Audit {
   pub readonly violations: Set<Violation> = Set(),
 }
 
-pub fn Audit.new(factors: Factors) -> Audit { Audit { factors } }
+pub fn Audit.new(policy: Policy) -> Audit { Audit { policy } }
 
 fn position(answer: Answer) -> Position {
   (answer.stamp.reading, answer.stamp.counter, answer.stamp.device)
@@ -56,19 +56,19 @@ pub fn Audit.note_seen(edit self, device: DeviceId, answer: Answer) {
   if latest < position(answer) { latest = position(answer) }
 }
 
-fn replay(answers: [Answer], factors: Factors) -> Moment? {
+fn replay(answers: [Answer], policy: Policy) -> Moment? {
   var seconds: i128 = 24 * 60 * 60, due: Moment? = none
   var clock: Moment? = none, reading: Moment? = none  // These are the previous answer's.
   for answer in answers.sorted_by(position) {
     gap = clock.map(at => i128(max(answer.review.answered_at - at, 0s) / 1s))
     since_stamp = reading.map(at => i128((answer.review.answered_at - at) / 1s))
-    counted = if factors.overdue is :gap { max(seconds, since_stamp else 0) } else { seconds }
+    counted = if policy.overdue is :gap { max(seconds, since_stamp else 0) } else { seconds }
     seconds = match answer.review.grade {
-      :right if factors.early is :earned and gap is some(waited) and waited < seconds => {
-        min(seconds + (waited * (factors.right.units - 1000) + 999) / 1000, 36_500 * 24 * 60 * 60)
+      :right if policy.early is :earned and gap is some(waited) and waited < seconds => {
+        min(seconds + (waited * (policy.right.units - 1000) + 999) / 1000, 36_500 * 24 * 60 * 60)
       }
-      :right => min((counted * factors.right.units + 999) / 1000, 36_500 * 24 * 60 * 60)
-      :wrong => max(min(counted * factors.wrong.units / 1000, seconds - 1), 60)
+      :right => min((counted * policy.right.units + 999) / 1000, 36_500 * 24 * 60 * 60)
+      :wrong => max(min(counted * policy.wrong.units / 1000, seconds - 1), 60)
     }
 
     due = answer.review.answered_at + Duration.from_seconds(Int(seconds))
@@ -92,7 +92,7 @@ fn count_reviews(view: View) -> Map<Review, Int> {
 pub fn Audit.check_device(edit self, device: DeviceId, view: View) {
   for card, shown in view {
     is_own = shown.answers.all(answer => answer.review.card == card)
-    @check(is_own and shown.due == replay(shown.answers, @factors), :replayed, device, card)
+    @check(is_own and shown.due == replay(shown.answers, @policy), :replayed, device, card)
     @check(
       Set.of(shown.answers.map(position)).size == shown.answers.size,
       :counted_once,

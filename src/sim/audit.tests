@@ -1,5 +1,5 @@
 // An audit that passed everything would hide any bug, so these show it a breach of each rule.
-import /src/samples { answer_on, day }
+import /src/samples { answer_on, day, doubling }
 import /src/schedule { EarlyRule, OverdueRule }
 import /src/stamp { Stamp }
 
@@ -11,7 +11,7 @@ fn showing(answers: List<Answer>, due_day: Int) -> View {
 }
 
 fn audit_of(saved: [Answer], early: EarlyRule = :full, overdue: OverdueRule = :wait) -> Audit {
-  var audit = Audit(Factors { right: 2, wrong: 0.5, early, overdue })
+  var audit = Audit(Policy { ..doubling, early, overdue })
   for answer in saved {
     audit.note_attempt(answer.review)
     audit.note_saved(answer.stamp.device, answer.review, answer)

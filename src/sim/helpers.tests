@@ -1,5 +1,6 @@
 // What the tests of the world and of the learner share.
-import /src/schedule { Factors }
+import /src/samples { doubling }
+import /src/schedule { Policy }
 import /src/stamp { DeviceId }
 import ./network { Faults }
 import ./world { DeviceCount, Event, Observer, Settings, World }
@@ -14,17 +15,15 @@ pub Events is Observer {
   }
 }
 
-pub const doubling = Factors { right: 2, wrong: 0.5 }
-
 // A world whose network delivers each message once, and at once.
 pub fn faultless_world(
   device_count: DeviceCount,
   seed: Int = 1,
-  factors: Factors = doubling,
+  policy: Policy = doubling,
 ) -> World {
   World(device_count, Settings {
     seed,
-    factors,
+    policy,
     faults: Faults { loss: 0, repeats: 0, max_delay: 0s },
   })
 }

@@ -1,5 +1,6 @@
-import /src/schedule { EarlyRule, Factors, OverdueRule }
-import ./helpers { Events, doubling, faultless_world }
+import /src/samples { doubling }
+import /src/schedule { EarlyRule, OverdueRule, Policy }
+import ./helpers { Events, faultless_world }
 import ./network { Faults }
 import ./world { Observer, Settings }
 
@@ -29,7 +30,7 @@ const calm = Plan {
 fn settled(plan: Plan, seed: Int, early: EarlyRule = :full, overdue: OverdueRule = :wait) -> World {
   var simulated = World(4, Settings {
     seed,
-    factors: Factors { right: 1.3, wrong: 0.3, early, overdue },
+    policy: Policy { right: 1.3, wrong: 0.3, early, overdue },
     faults: Faults { loss: 30, repeats: 30, max_delay: 12h },
   })
 
@@ -73,7 +74,7 @@ test "the learner leaves a card alone until it's due" {
 test "the learner goes by the due date that the setting gives" {
   // Three answers at once put the card off for eight days in full, but only earn two.
   (early, answers) = each((EarlyRule.full, 3), (EarlyRule.earned, 4))
-  var simulated = faultless_world(1, factors: Factors { ..doubling, early })
+  var simulated = faultless_world(1, policy: Policy { ..doubling, early })
   for _ in 0..3 { simulated.answer(0, "gato", :right) }
   run(edit simulated, Plan { ..calm, days: 5 }, 1)
   expect Observer.all.count(event => event is :answered(_)) == answers
@@ -82,7 +83,7 @@ test "the learner goes by the due date that the setting gives" {
 test "the learner leaves a card for longer after an overdue answer under the gap rule" {
   // An answer after ten days puts the card off for four by its wait, and for twenty by its gap.
   (overdue, answers) = each((OverdueRule.wait, 3), (OverdueRule.gap, 2))
-  var simulated = faultless_world(1, factors: Factors { ..doubling, overdue })
+  var simulated = faultless_world(1, policy: Policy { ..doubling, overdue })
   for clock_error in [-240h, 0s] {
     simulated.set_clock(0, clock_error)
     simulated.answer(0, "gato", :right)

@@ -5,7 +5,7 @@ import /src/collection { Counts }
 import /src/device { Device, Merged, Message }
 import /src/history { Answer, Review }
 import /src/journal { Damaged, Storage, StorageFailed }
-import /src/schedule { Factors, Grade }
+import /src/schedule { Grade, Policy }
 import /src/stamp { DeviceId }
 import ./audit { Audit, CardView, View }
 import ./disk { Crash, Disk }
@@ -18,7 +18,7 @@ const sync_interval = 1h
 // The last sync has a hello in flight for each pair of devices, so memory grows as their square.
 pub type DeviceCount = Int where 1 <= it <= 1000
 
-pub data Settings { seed: Int, factors: Factors, faults: Faults }
+pub data Settings { seed: Int, policy: Policy, faults: Faults }
 
 pub type Event =
   | answered(Answer)
@@ -46,15 +46,15 @@ type Status = running(Device) | down(View)
 
 type Node { status: Status, disk: Disk, is_online: Bool = true, clock_error: Duration = 0s }
 
-fn Node.new(id: DeviceId, factors: Factors) -> Node {
+fn Node.new(id: DeviceId, policy: Policy) -> Node {
   var disk = Disk()
-  started = boot(edit disk, id, factors) catch StorageFailed(_) { panic("no crash is planned yet") }
+  started = boot(edit disk, id, policy) catch StorageFailed(_) { panic("no crash is planned yet") }
   Node { status: :running(started), disk }
 }
 
 // Starts a device from its disk. Fails with StorageFailed if a crash is planned there.
-fn boot(edit disk: Disk, id: DeviceId, factors: Factors) -> Device {
-  with Storage = edit disk { Device.start(id, factors) } catch Damaged(_) {
+fn boot(edit disk: Disk, id: DeviceId, policy: Policy) -> Device {
+  with Storage = edit disk { Device.start(id, policy) } catch Damaged(_) {
     panic("a crash can only tear a journal's last line")
   }
 }
@@ -62,7 +62,7 @@ fn boot(edit disk: Disk, id: DeviceId, factors: Factors) -> Device {
 pub type World {
   pub readonly now: Moment,
   pub readonly audit: Audit,
-  factors: Factors,
+  policy: Policy,
   nodes: List<Node>,
   network: Network,
   next_sync: Moment,
@@ -72,9 +72,9 @@ pub type World {
 pub fn World.new(device_count: DeviceCount, settings: Settings) -> World {
   World {
     now: start_time,
-    audit: Audit(settings.factors),
-    factors: settings.factors,
-    nodes: List.filled_by(device_count, id => Node(id, settings.factors)),
+    audit: Audit(settings.policy),
+    policy: settings.policy,
+    nodes: List.filled_by(device_count, id => Node(id, settings.policy)),
     network: Network(settings.faults),
     next_sync: start_time + sync_interval,
     rng: random.new(settings.seed),
@@ -195,7 +195,7 @@ fn World.crash_as_planned(edit self, id: DeviceId) {
 pub fn World.restart(edit self, id: DeviceId) {
   edit node = @nodes[id]
   :down(shown) = node.status else return
-  started = boot(edit node.disk, id, @factors) catch StorageFailed(_) {
+  started = boot(edit node.disk, id, @policy) catch StorageFailed(_) {
     @crash_as_planned(id)
     return
   }

@@ -1,7 +1,8 @@
+import /src/samples { doubling }
 import /src/schedule { EarlyRule, OverdueRule }
 import /src/stamp { Stamp }
 import ./audit { Rule }
-import ./helpers { Events, doubling, faultless_world }
+import ./helpers { Events, faultless_world }
 import ./network { Percent }
 
 with Observer = Events {}
@@ -121,7 +122,7 @@ test "every rule holds, whatever happens" (
 ) {
   var world = World(3, Settings {
     seed,
-    factors: Factors { ..doubling, early: each(EarlyRule.all), overdue: each(OverdueRule.all) },
+    policy: Policy { ..doubling, early: each(EarlyRule.all), overdue: each(OverdueRule.all) },
     faults: Faults { loss, repeats, max_delay: 3h },
   })
 
@@ -156,8 +157,8 @@ data SlowAnswer { id: Id, grade: Grade, behind: YearsBehind, minutes_later: u8 }
 test "slow clocks never earn a card more than the time that really passed" (
   answers: List<SlowAnswer>,
 ) {
-  factors = Factors { ..doubling, early: each(EarlyRule.all), overdue: :gap }
-  var world = faultless_world(3, factors: factors)
+  policy = Policy { ..doubling, early: each(EarlyRule.all), overdue: :gap }
+  var world = faultless_world(3, policy: policy)
 
   // A slow clock is believed if its device holds no answers, so each begins with one on time.
   for id in 0..3 { world.answer(id, "perro", :right) }
@@ -184,11 +185,11 @@ fn World.broken(self) -> List<(Rule, DeviceId)> {
 }
 
 // Swaps a running device for one that holds just these answers, without telling the audit.
-fn World.tamper(edit self, id: DeviceId, answers: List<Answer>, factors: Factors = doubling) {
+fn World.tamper(edit self, id: DeviceId, answers: List<Answer>, policy: Policy = doubling) {
   edit node = @nodes[id]
   node.disk = Disk()
   with Storage = edit node.disk {
-    var impostor = Device.start(id, factors)
+    var impostor = Device.start(id, policy)
     _ = impostor.receive(:rest(answers))
     node.status = :running(impostor)
   }
@@ -213,7 +214,7 @@ test "the last sync notices a saved answer that no device has" {
 
 test "the last sync notices devices that disagree" {
   var world = world_with_one_answer(2)
-  world.tamper(1, [], Factors { ..doubling, right: 3 })
+  world.tamper(1, [], Policy { ..doubling, right: 3 })
   _ = world.settle()
   expect world.broken() == [(:replayed, 1), (:agreed, 1)]
 }
@@ -253,7 +254,7 @@ test "a stamp that's behind an answer that a restart recovered is noticed" {
 
 test "a wrong due date is noticed when it's shown, or before a crash hides it" {
   var world = world_with_one_answer(1)
-  world.tamper(0, world.held(0), Factors { ..doubling, right: 3 })
+  world.tamper(0, world.held(0), Policy { ..doubling, right: 3 })
   if each(false, true) { _ = world.inspect() } else { world.crash(0, :kill) }
   expect world.broken() == [(:replayed, 0)]
 }

@@ -1,6 +1,6 @@
 // One card's answers in timestamp order, and the due date that follows from them.
 import json { Json }
-import ./schedule { Gaps, Grade, Policy, Wait }
+import ./schedule { Grade, Policy, Times, Wait }
 import ./stamp { Stamp }
 
 // What the learner did.
@@ -20,11 +20,12 @@ pub data Answer {
 
 pub Answer is Json { is_saved = true }
 
-spec fn last_gaps(answers: [Answer]) -> Gaps {
-  [.., previous, last] = answers else return Gaps {}
-  Gaps {
-    from_clock: schedule.gap_between(previous.review.answered_at, last.review.answered_at),
-    from_stamp: schedule.gap_between(previous.stamp.reading, last.review.answered_at),
+spec fn last_times(answers: [Answer]) -> Times? {
+  [.., previous, last] = answers else return none
+  Times {
+    previous_clock: previous.review.answered_at,
+    previous_stamp: previous.stamp.reading,
+    clock: last.review.answered_at,
   }
 }
 
@@ -32,7 +33,7 @@ spec fn last_gaps(answers: [Answer]) -> Gaps {
 pub spec fn wait_after(answers: [Answer], policy: Policy) -> Wait {
   last = answers.last() else return schedule.new_card_wait
   before = wait_after(answers[..answers.size - 1], policy)
-  policy.next_wait(before, last.review.grade, last_gaps(answers))
+  policy.next_wait(before, last.review.grade, last_times(answers))
 }
 
 pub spec fn in_order(answers: [Answer]) -> Bool {
@@ -55,21 +56,15 @@ pub fn History.new(policy: Policy) -> History {
   History { policy, answers: [], waits: [] }
 }
 
-// Working out a gap slows a merge of many late answers, so each is left to the rule that uses it.
-fn gaps_at(answers: [Answer], index: Size, policy: Policy) -> Gaps {
-  if index == 0 { return Gaps {} }
+// Returns none for a card's first answer.
+fn times_at(answers: [Answer], index: Size) -> Times? {
+  if index == 0 { return none }
   previous = answers[index - 1]
-  answered_at = answers[index].review.answered_at
-  var gaps = Gaps {}
-  if policy.early is :earned {
-    gaps.from_clock = schedule.gap_between(previous.review.answered_at, answered_at)
+  Times {
+    previous_clock: previous.review.answered_at,
+    previous_stamp: previous.stamp.reading,
+    clock: answers[index].review.answered_at,
   }
-
-  if policy.overdue is :gap {
-    gaps.from_stamp = schedule.gap_between(previous.stamp.reading, answered_at)
-  }
-
-  gaps
 }
 
 // Puts an answer in its place, and recomputes the schedule from there. Returns how many answers
@@ -93,9 +88,8 @@ pub fn History.insert(edit self, answer: Answer) -> Size {
     // The waits before this answer are up to date.
     invariant every j, wait in @waits { wait == wait_after(@answers[..j + 1], @policy) }
 
-    gaps = gaps_at(@answers, i, @policy)
     previous = @waits.last() else schedule.new_card_wait
-    @waits.push(@policy.next_wait(previous, @answers[i].review.grade, gaps))
+    @waits.push(@policy.next_wait(previous, @answers[i].review.grade, times_at(@answers, i)))
   }
 
   @answers.size - 1 - place
@@ -125,8 +119,9 @@ pub spec fn last_row(answers: [Answer], policy: Policy) -> Row {
 
   answer = answers[answers.size - 1]
   before = wait_after(answers[..answers.size - 1], policy)
-  from_clock = last_gaps(answers).from_clock else before
-  from_stamp = last_gaps(answers).from_stamp else before
+  times = last_times(answers)
+  from_clock = times.map(at => schedule.gap_between(at.previous_clock, at.clock)) else before
+  from_stamp = times.map(at => schedule.gap_between(at.previous_stamp, at.clock)) else before
   is_early = policy.early is :earned and answer.review.grade is :right and from_clock < before
   is_overdue = policy.overdue is :gap and from_stamp > before
   percent = (100 * if is_early { from_clock } else { from_stamp }).floor_div(before)
@@ -146,13 +141,10 @@ fn History.row(self, index: Size) -> Row {
 
   answer = @answers[index]
   before = if index == 0 { schedule.new_card_wait } else { @waits[index - 1] }
-  gaps = gaps_at(@answers, index, @policy)
-  credit: Credit = if @policy.early_gap(before, answer.review.grade, gaps) is some(seconds) {
-    :early(100 * seconds / before)
-  } else if @policy.overdue_gap(before, gaps) is some(seconds) {
-    :overdue(100 * seconds / before)
-  } else {
-    :full
+  credit: Credit = match @policy.timing(before, answer.review.grade, times_at(@answers, index)) {
+    :early(gap) => :early(100 * gap / before)
+    :overdue(gap) => :overdue(100 * gap / before)
+    :ordinary => :full
   }
 
   Row {
@@ -196,13 +188,13 @@ pub proof fn stamps_bound_the_next_wait(past: History, earlier: Size, later: Siz
   claim past.rows()[later].wait <= (longest * past.policy.right.units).ceil_div(1000)
 
   before = past.rows()[later - 1].wait
-  gaps = last_gaps(past.answers[..later + 1])
+  times = last_times(past.answers[..later + 1])
 
   // Readings never fall along a history, so the gap from the previous stamp is the shortest.
   prove past.answers[earlier].stamp.reading <= past.answers[later - 1].stamp.reading
-  prove gaps.from_stamp is some(gap) and gap <= since
+  prove times is some(at) and schedule.gap_between(at.previous_stamp, at.clock) <= since
   prove past.rows()[later].wait
-    == past.policy.next_wait(before, past.answers[later].review.grade, gaps)
+    == past.policy.next_wait(before, past.answers[later].review.grade, times)
 }
 
 // Measuring from the previous stamp never leaves a longer wait than measuring from the previous
@@ -215,9 +207,11 @@ pub proof fn stamps_never_lengthen_a_wait(
 ) {
   require previous.stamp.reading >= previous.review.answered_at
 
-  spec gap = schedule.gap_between(previous.review.answered_at, answer.review.answered_at)
-  spec by_clocks =
-    policy.next_wait(wait, answer.review.grade, Gaps { from_clock: gap, from_stamp: gap })
+  spec by_clocks = policy.next_wait(wait, answer.review.grade, Times {
+    previous_clock: previous.review.answered_at,
+    previous_stamp: previous.review.answered_at,
+    clock: answer.review.answered_at,
+  })
 
-  claim policy.next_wait(wait, answer.review.grade, last_gaps([previous, answer])) <= by_clocks
+  claim policy.next_wait(wait, answer.review.grade, last_times([previous, answer])) <= by_clocks
 }

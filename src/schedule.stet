@@ -32,13 +32,14 @@ pub type Wait = Int where shortest_wait <= it <= longest_wait
 // The whole seconds from a card's previous answer to this one.
 pub type Gap = Size
 
-// Both gaps end at what the answering device's own clock read. A card's first answer has neither.
-pub data Gaps {
-  // From the previous answer's own clock. This says whether an answer is early.
-  from_clock: Gap? = none,
-  // From the reading in the previous answer's stamp, which a slow clock doesn't drag back. This
-  // says whether an answer is overdue.
-  from_stamp: Gap? = none,
+// When a card's previous answer was given, and when this one was.
+pub data Times {
+  // What the previous answer's own clock read. An early answer's gap starts here.
+  previous_clock: Moment,
+  // The reading in its stamp, which a slow clock doesn't drag back. An overdue gap starts here.
+  previous_stamp: Moment,
+  // What this answer's own clock read. Both gaps end here.
+  clock: Moment,
 }
 
 // The times may come from different clocks, so the later answer may have the earlier time.
@@ -48,27 +49,29 @@ pub fn gap_between(previous: Moment, answered_at: Moment) -> Gap {
   max((answered_at - previous).seconds(), 0)
 }
 
-// Returns the gap of an answer that's early, or none for any other.
-pub fn Policy.early_gap(self, wait: Wait, grade: Grade, gaps: Gaps) -> Gap? {
-  if @early is :earned and grade is :right and gaps.from_clock is some(seconds) and seconds < wait {
-    seconds
-  } else {
-    none
+// How a policy treats an answer, with the gap that makes it early or overdue.
+pub type Timing = early(Gap) | overdue(Gap) | ordinary
+
+// `times` is none for a card's first answer. Working out a gap slows a merge of many late answers,
+// so each is left until its setting asks for it.
+pub fn Policy.timing(self, wait: Wait, grade: Grade, times: Times?) -> Timing {
+  Times { previous_clock, previous_stamp, clock } = times else return :ordinary
+  if @early is :earned and grade is :right {
+    gap = gap_between(previous_clock, clock)
+    if gap < wait { return :early(gap) }
   }
+
+  if @overdue is :gap {
+    gap = gap_between(previous_stamp, clock)
+    if gap > wait { return :overdue(gap) }
+  }
+
+  :ordinary
 }
 
-// Returns the gap of an answer that's overdue, or none for any other.
-pub fn Policy.overdue_gap(self, wait: Wait, gaps: Gaps) -> Gap? {
-  if @overdue is :gap and gaps.from_stamp is some(seconds) and seconds > wait {
-    seconds
-  } else {
-    none
-  }
-}
-
-pub fn Policy.next_wait(self, wait: Wait, grade: Grade, gaps: Gaps) -> Wait {
-  spec from_clock = gaps.from_clock else wait
-  spec from_stamp = gaps.from_stamp else wait
+pub fn Policy.next_wait(self, wait: Wait, grade: Grade, times: Times?) -> Wait {
+  spec from_clock = if times is some(at) { gap_between(at.previous_clock, at.clock) } else { wait }
+  spec from_stamp = if times is some(at) { gap_between(at.previous_stamp, at.clock) } else { wait }
   spec is_early = @early is :earned and grade is :right and from_clock < wait
   spec is_overdue = @overdue is :gap and not is_early and from_stamp > wait
 
@@ -104,24 +107,35 @@ pub fn Policy.next_wait(self, wait: Wait, grade: Grade, gaps: Gaps) -> Wait {
   // A card that was just remembered after a long gap is trusted for longer than that gap.
   claim if grade is :right and is_overdue { result > from_stamp or result == longest_wait }
 
-  overdue_gap = @overdue_gap(wait, gaps)
+  match @timing(wait, grade, times) {
+    :early(gap) => @after_early(wait, gap)
+    :overdue(gap) => @after_overdue(wait, grade, gap)
+    :ordinary => @after_ordinary(wait, grade)
+  }
+}
+
+fn Policy.after_early(self, wait: Wait, gap: Gap) -> Wait {
+  Wait(min(wait + multiply_rounding_up(gap, @right.units - units_in_one), longest_wait))
+}
+
+fn Policy.after_overdue(self, wait: Wait, grade: Grade, gap: Gap) -> Wait {
   match grade {
-    :right if @early_gap(wait, grade, gaps) is some(waited) => {
-      added = (i128(waited) * (@right.units - units_in_one) + units_in_one - 1) / units_in_one
-      Wait(min(wait + added, longest_wait))
-    }
-    :right => {
-      longer = (i128(overdue_gap else wait) * @right.units + units_in_one - 1) / units_in_one
-      Wait(min(longer, longest_wait))
-    }
-    :wrong if overdue_gap is some(waited) => {
-      // A share of a long gap can be more than the wait, but forgetting a card has to shorten that.
-      shorter = min(i128(waited) * @wrong.units / units_in_one, wait - 1)
-      Wait(max(shorter, shortest_wait))
-    }
-    // This stays apart from the arm above, whose i128 would slow a merge of many late answers.
+    :right => Wait(min(multiply_rounding_up(gap, @right.units), longest_wait))
+    // A share of a long gap can be more than the wait, but forgetting a card has to shorten that.
+    :wrong => Wait(max(min(i128(gap) * @wrong.units / units_in_one, wait - 1), shortest_wait))
+  }
+}
+
+// This stays apart from after_overdue, whose i128 would slow a merge of many late wrong answers.
+fn Policy.after_ordinary(self, wait: Wait, grade: Grade) -> Wait {
+  match grade {
+    :right => Wait(min(multiply_rounding_up(wait, @right.units), longest_wait))
     :wrong => max(wait * @wrong.units / units_in_one, shortest_wait)
   }
+}
+
+fn multiply_rounding_up(seconds: Size, units: Int) -> i128 {
+  (i128(seconds) * units + units_in_one - 1) / units_in_one
 }
 
 // Choosing `gap` only changes what an overdue answer leaves, and never makes that shorter.
@@ -129,12 +143,12 @@ pub proof fn gap_only_adds_to_overdue_answers(
   policy: Policy,
   wait: Wait,
   grade: Grade,
-  gaps: Gaps,
+  times: Times?,
 ) {
-  spec by_wait = Policy { ..policy, overdue: :wait }.next_wait(wait, grade, gaps)
-  spec by_gap = Policy { ..policy, overdue: :gap }.next_wait(wait, grade, gaps)
+  spec by_wait = Policy { ..policy, overdue: :wait }.next_wait(wait, grade, times)
+  spec by_gap = Policy { ..policy, overdue: :gap }.next_wait(wait, grade, times)
 
-  claim if gaps.from_stamp is some(seconds) and seconds > wait {
+  claim if times is some(at) and gap_between(at.previous_stamp, at.clock) > wait {
     by_gap >= by_wait
   } else {
     by_gap == by_wait

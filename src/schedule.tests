@@ -1,7 +1,7 @@
 const usual = Policy { right: 2.5, wrong: 0.5 }
 
-// The gaps of a card's first answer.
-const first = Gaps {}
+// A card's first answer has no times to measure a gap between.
+const first: Times? = none
 
 test "a right answer lengthens the wait, and a wrong one shortens it" {
   expect usual.next_wait(1000, :right, first) == 2500
@@ -27,8 +27,13 @@ test "a gap is rounded down to whole seconds, and is never negative" {
   expect gap_between(previous, previous - each(0s, 1ms, 48h)) == 0
 }
 
-// The gaps of an answer that follows one whose stamp has its own clock's reading.
-fn after(seconds: Gap) -> Gaps { Gaps { from_clock: seconds, from_stamp: seconds } }
+fn with_gaps(from_clock: Gap, from_stamp: Gap) -> Times {
+  clock = Moment.epoch()
+  Times { previous_clock: clock - 1s * from_clock, previous_stamp: clock - 1s * from_stamp, clock }
+}
+
+// The times of an answer that follows one whose stamp has its own clock's reading.
+fn after(seconds: Gap) -> Times? { with_gaps(from_clock: seconds, from_stamp: seconds) }
 
 const earned = Policy { ..usual, early: :earned }
 
@@ -64,9 +69,9 @@ test "an overdue answer's factor multiplies its gap, with the usual rounding" {
 }
 
 test "an answer that isn't overdue changes the wait as it does under the other rule" {
-  gaps = each(first, after(0), after(999), after(1000))
-  expect by_gap.next_wait(1000, :right, gaps) == 2500
-  expect by_gap.next_wait(1000, :wrong, gaps) == 500
+  times = each(first, after(0), after(999), after(1000))
+  expect by_gap.next_wait(1000, :right, times) == 2500
+  expect by_gap.next_wait(1000, :wrong, times) == 500
   expect Policy { ..by_gap, early: :earned }.next_wait(1000, :right, after(100)) == 1150
 }
 
@@ -77,21 +82,25 @@ test "a wrong answer shortens the wait, however overdue it is" {
 }
 
 test "an overdue answer's wait stays between a minute and 36,500 days" {
-  gaps = after(each(longest_wait + 1, 1 << 56))
   extreme = Policy { ..by_gap, right: 9_000_000_000_000_000, wrong: 0 }
-  expect extreme.next_wait(each(60, longest_wait), :right, gaps) == 3_153_600_000
-  expect extreme.next_wait(each(60, longest_wait), :wrong, gaps) == 60
-  expect Policy { ..by_gap, wrong: 0.999 }.next_wait(longest_wait, :wrong, after(1 << 56))
+  wait = each(60, longest_wait)
+  expect extreme.next_wait(wait, :right, after(longest_wait + 1)) == 3_153_600_000
+  expect extreme.next_wait(wait, :wrong, after(longest_wait + 1)) == 60
+
+  // No two moments are as far apart as the largest Gap.
+  expect extreme.after_overdue(wait, :right, 1 << 56) == 3_153_600_000
+  expect extreme.after_overdue(wait, :wrong, 1 << 56) == 60
+  expect Policy { ..by_gap, wrong: 0.999 }.after_overdue(longest_wait, :wrong, 1 << 56)
     == 3_153_599_999
 }
 
 test "only the gap from the stamp makes an answer overdue, and only the other makes it early" {
   policy = Policy { ..by_gap, early: :earned }
-  expect policy.next_wait(1000, :right, Gaps { from_clock: 9000, from_stamp: 1200 }) == 3000
-  expect policy.next_wait(1000, :wrong, Gaps { from_clock: 9000, from_stamp: 1200 }) == 600
-  expect policy.next_wait(1000, :right, Gaps { from_clock: 100, from_stamp: 0 }) == 1150
+  expect policy.next_wait(1000, :right, with_gaps(from_clock: 9000, from_stamp: 1200)) == 3000
+  expect policy.next_wait(1000, :wrong, with_gaps(from_clock: 9000, from_stamp: 1200)) == 600
+  expect policy.next_wait(1000, :right, with_gaps(from_clock: 100, from_stamp: 0)) == 1150
 
-  neither = Gaps { from_clock: each(1000, 9000), from_stamp: each(0, 999, 1000) }
+  neither = with_gaps(from_clock: each(1000, 9000), from_stamp: each(0, 999, 1000))
   expect policy.next_wait(1000, :right, neither) == 2500
   expect policy.next_wait(1000, :wrong, neither) == 500
 }

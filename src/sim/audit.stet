@@ -56,28 +56,50 @@ pub fn Audit.note_seen(edit self, device: DeviceId, answer: Answer) {
   if latest < position(answer) { latest = position(answer) }
 }
 
-fn replay(answers: [Answer], policy: Policy) -> Moment? {
-  var seconds: i128 = 24 * 60 * 60, due: Moment? = none
-  var clock: Moment? = none, reading: Moment? = none  // These are the previous answer's.
-  for answer in answers.sorted_by(position) {
-    gap = clock.map(at => i128(max(answer.review.answered_at - at, 0s) / 1s))
-    since_stamp = reading.map(at => i128((answer.review.answered_at - at) / 1s))
-    counted = if policy.overdue is :gap { max(seconds, since_stamp else 0) } else { seconds }
-    seconds = match answer.review.grade {
-      :right if policy.early is :earned and gap is some(waited) and waited < seconds => {
-        min(seconds + (waited * (policy.right.units - 1000) + 999) / 1000, 36_500 * 24 * 60 * 60)
-      }
-      :right => min((counted * policy.right.units + 999) / 1000, 36_500 * 24 * 60 * 60)
-      :wrong => max(min(counted * policy.wrong.units / 1000, seconds - 1), 60)
-    }
+// Waits and gaps are whole seconds, and a factor's `units` are thousandths.
+const first_wait = 24 * 60 * 60
+const shortest_wait = 60
+const longest_wait = 36_500 * 24 * 60 * 60
 
-    due = answer.review.answered_at + Duration.from_seconds(Int(seconds))
-    clock = answer.review.answered_at
-    reading = answer.stamp.reading
+// Runs through a card's answers in timestamp order. It's due one wait after the last.
+fn replay(answers: [Answer], policy: Policy) -> Moment? {
+  in_order = answers.sorted_by(position)
+  var wait: i128 = first_wait
+  for i, answer in in_order {
+    wait =
+      wait_left_by(answer, in_order.get(i - 1), wait, policy).clamp(shortest_wait, longest_wait)
   }
 
-  due
+  (try in_order.last()).review.answered_at + Duration.from_seconds(Int(wait))
 }
+
+fn wait_left_by(answer: Answer, previous: read Answer?, wait: i128, policy: Policy) -> i128 {
+  (right, wrong) = (policy.right.units, policy.wrong.units)
+  is_right = answer.review.grade is :right
+
+  // A card's first answer is neither early nor overdue.
+  if previous is some(before) {
+    // An early right answer adds just what its gap earns.
+    since_clock = seconds_between(before.review.answered_at, answer.review.answered_at)
+    is_early = policy.early is :earned and is_right and since_clock < wait
+    if is_early { return wait + rounded_up(since_clock * (right - 1000)) }
+
+    // An overdue answer multiplies its gap, but a wrong one still takes a second off the wait.
+    since_stamp = seconds_between(before.stamp.reading, answer.review.answered_at)
+    is_overdue = policy.overdue is :gap and since_stamp > wait
+    if is_overdue and is_right { return rounded_up(since_stamp * right) }
+    if is_overdue { return min(rounded_down(since_stamp * wrong), wait - 1) }
+  }
+
+  // Any other answer multiplies the wait.
+  if is_right { rounded_up(wait * right) } else { rounded_down(wait * wrong) }
+}
+
+fn seconds_between(start: Moment, end: Moment) -> i128 { max(end - start, 0s) / 1s }
+
+fn rounded_up(thousandths: i128) -> i128 { (thousandths + 999) / 1000 }
+
+fn rounded_down(thousandths: i128) -> i128 { thousandths / 1000 }
 
 fn count_reviews(view: View) -> Map<Review, Int> {
   var counts = Map<Review, Int>()

@@ -1,5 +1,5 @@
 // The command line: what it refuses, its limits, the factors and the seed.
-import server/scenarios { CommandResult, run_command }
+import server/scenarios { run_command }
 import /src/main { default_faults, play_script, simulated_output, sound_run, with_tool }
 
 // ---- Limits
